@@ -1,0 +1,53 @@
+// Made-up sound for the other tests, and ways to measure it.
+import math { tau }
+import random
+
+// Like a vowel at 8 kHz: uneven pulses and some breath, through one resonance.
+pub fn speech(seed: u64, size: Size, peak: F64 = 8000.0) -> List<i16> {
+  var rng = random.new(seed), last = 0.0, before_last = 0.0, next_pulse = 0
+  ring = 1.9 * (tau * (0.04 + 0.05 * rng.float())).cos()
+  var wave = List<F64>()
+  for i in 0..size {
+    var push = 0.15 * rng.normal()
+    if i == next_pulse {
+      push += 1.0
+      next_pulse += rng.between(45, 70)
+    }
+
+    (last, before_last) = (push + ring * last - 0.9025 * before_last, last)
+    wave.push(last)
+  }
+
+  highest = wave.map(value => value.abs()).max() else return []
+  wave.map(value => clipped(value * peak / highest))
+}
+
+pub fn noise(seed: u64, size: Size, peak: Int) -> List<i16> {
+  var rng = random.new(seed), samples = List<i16>()
+  for _ in 0..size { samples.push(i16(rng.between(-peak, peak))) }
+  samples
+}
+
+pub fn silence(size: Size) -> List<i16> { List.filled(size, i16(0)) }
+
+// The sound as another microphone hears it.
+pub fn heard(sound: [i16], delay: Size, gain: F64) -> List<i16> {
+  List.filled_by(sound.size, i => if i < delay { 0 } else { clipped(gain * F64(sound[i - delay])) })
+}
+
+pub fn mixed(a: [i16], b: [i16]) -> List<i16> { List.filled_by(a.size, i => a[i] + b[i]) }
+
+pub fn energy(sound: [i16]) -> Int { sound.sum(sample => Int(sample) * sample) }
+
+pub fn squared_error(original: [i16], decoded: [i16]) -> Int {
+  require original.size == decoded.size
+
+  List.filled_by(original.size, i => (Int(original[i]) - decoded[i]).pow(2)).sum()
+}
+
+// The ratio of signal to noise, in decibels.
+pub fn snr(original: [i16], decoded: [i16]) -> F64 {
+  10.0 * (F64(energy(original)) / F64(squared_error(original, decoded))).log10()
+}
+
+fn clipped(value: F64) -> i16 { i16(value.round().to_int_clamped(-32768, 32767)) }
