@@ -1,0 +1,63 @@
+import ./sounds
+
+// Fits the frame that follows the first `reach` samples.
+fn fit_of(target: [i16], source: [i16], reach: FrameSize) -> Fit {
+  size = target.size - reach
+  Excerpt(target, reach, size).fit(Excerpt(source, reach, size), 0)
+}
+
+fn error_of(copied: Echo, target: [i16], source: [i16], reach: Size) -> Int {
+  var out = sounds.silence(target.size - reach)
+  copied.play(source, reach, edit out)
+  sounds.squared_error(target[reach..], out)
+}
+
+test "it finds every delay that's in reach" {
+  source = sounds.speech(1, 128 + 160)
+  for delay in 0..128 {
+    found = fit_of(sounds.heard(source, delay, 0.25), source, 128)
+    expect found.echo == Echo { source: 0, delay, gain: 64 }
+    expect found.unexplained <= 160
+  }
+}
+
+test "it finds the exact delay at 32, 44.1, 48 and 96 kHz, where it starts roughly" {
+  (reach, size) = each((512, 640), (705, 882), (768, 960), (1536, 1920))
+  source = each(sounds.speech(2, reach + size), sounds.noise(2, reach + size, 9000))
+  for delay in [0, 1, 2, 3, 100, 101, reach - 2, reach - 1] {
+    found = fit_of(sounds.heard(source, delay, -0.5), source, reach)
+    expect found.echo == Echo { source: 0, delay, gain: -128 }
+  }
+}
+
+// The plain version returns the best gain at one delay, and the error that it leaves.
+fn plain_fit(target: [i16], delayed: [i16]) -> (F64, F64) {
+  shared = List.filled_by(target.size, i => Int(target[i]) * delayed[i]).sum()
+  gain = (F64(shared) / F64(sounds.energy(delayed))).clamp(-1.0, 1.0)
+  (gain, List.filled_by(target.size, i => (F64(target[i]) - gain * F64(delayed[i])).powi(2)).sum())
+}
+
+test "with a second speaker, it finds what a plain search does" {
+  source = sounds.speech(3, 70 + 40)
+  target = sounds.mixed(sounds.heard(source, 66, 0.4), sounds.speech(each(4, 5, 6), 110, 3000.0))
+  fits = List.filled_by(70, delay => plain_fit(target[70..], source[70 - delay..][..40]))
+  found = fit_of(target, source, 70)
+  expect found.echo.delay == fits.find_min_by(((_, error)) => error)
+  expect F64(found.echo.gain) == (256.0 * fits[found.echo.delay].0).round()
+  expect found.unexplained == error_of(found.echo, target, source, 70)
+}
+
+test "silence explains nothing, and a copy is never turned up" {
+  sound = sounds.speech(7, 100)
+  expect fit_of(sound, sounds.silence(100), 20)
+    == Fit { echo: Echo { source: 0, delay: 0, gain: 0 }, unexplained: sounds.energy(sound[20..]) }
+  expect fit_of(sounds.silence(100), sound, 20).unexplained == 0
+  expect fit_of(sounds.heard(sound, 5, 3.0), sound, 20).echo.gain == 255
+}
+
+test "a track that ends inside the frame is fitted on the samples that it has" {
+  source = sounds.speech(8, 128 + 160)
+  target = sounds.heard(source[..128 + 30], 9, 0.5) + sounds.silence(130)
+  found = Excerpt(target, 128, 30).fit(Excerpt(source, 128, 160), 3)
+  expect found.echo == Echo { source: 3, delay: 9, gain: 128 }
+}
