@@ -33,6 +33,8 @@ pub table BadFile | message: Str {
 // The frames from `first` up to `end`.
 pub data Span { first: Length, end: Length } where first <= end
 
+pub fn whole(meeting: Meeting) -> Span { Span { first: 0, end: meeting.frame_count() } }
+
 // Cuts the span into parts of this many frames, and perhaps a shorter one at the end.
 pub fn Span.split(self, frames: Length) -> List<Span> {
   require frames > 0

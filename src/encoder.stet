@@ -1,0 +1,91 @@
+// Compresses a meeting, a batch of blocks at a time, so that memory doesn't grow with its length.
+import parallel
+import cursor/low_bits
+import ./allocation
+import ./budget { Rate }
+import ./container { Chain, Span, block_frames }
+import ./excerpt { Excerpt }
+import ./frame { Layout }
+import ./leader { Follower }
+import ./meeting { Meeting }
+
+// A batch has about this many samples in all, but enough blocks to keep a few cores busy.
+const batch_samples = 1 << 23
+const min_batch_blocks = 4
+
+// Each track's samples for a span of frames, after the samples that its first frame can reach.
+type Batch { span: Span, tracks: List<List<i16>> }
+
+// `read(from, to)` returns those samples of each track, with zeros for any that are before its
+// start or after its end. The file's bytes are passed to `add`.
+pub fn encode<E>(
+  meeting: Meeting,
+  rate: Rate,
+  read: fn(Int, Int) -> List<List<i16>> fails E,
+  add: fn([u8]) fails E,
+) {
+  frame_bytes = budget.frame_bytes(meeting, rate)
+  frame_size = meeting.frame_size()
+  blocks = max(batch_samples / (meeting.tracks.size * block_frames * frame_size), min_batch_blocks)
+
+  var chain = Chain(), follower = Follower()
+  add(chain.wrap_header(meeting))
+  for span in container.whole(meeting).split(blocks * block_frames) {
+    batch = Batch {
+      span,
+      tracks: read(span.first * frame_size - meeting.reach(), span.end * frame_size),
+    }
+
+    leaders = batch.leaders(meeting, edit follower)
+    bodies = parallel.map(span.split(block_frames), block => {
+      batch.encode_block(meeting, block, leaders, frame_bytes)
+    })
+
+    for body in bodies { add(chain.wrap(body)) }
+  }
+}
+
+// A leader depends on the frames before it, so leaders are chosen before the blocks go their ways.
+fn Batch.leaders(self, meeting: Meeting, edit follower: Follower) -> List<Size> {
+  size = meeting.frame_size()
+  levels_by_frame = parallel.filled_by(@span.end - @span.first, offset => {
+    @tracks.map(samples => leader.loudness(samples[meeting.reach() + offset * size..][..size]))
+  })
+
+  var leaders = List<Size>()
+  for levels in levels_by_frame { leaders.push(follower.next(levels)) }
+  leaders
+}
+
+// Bits that a frame can't use go to the next one in its block.
+fn Batch.encode_block(
+  self,
+  meeting: Meeting,
+  block: Span,
+  leaders: [Size],
+  frame_bytes: Size,
+) -> List<u8> {
+  // A block never takes more than its frames' share.
+  claim result.size <= (block.end - block.first) * frame_bytes
+
+  layout = Layout(meeting)
+  size = meeting.frame_size()
+  var out = low_bits.Writer(), spare: Size = 0
+  for number in block.first..block.end {
+    invariant out.position() + spare == 8 * (number - block.first) * frame_bytes
+
+    offset = number - @span.first
+    var excerpts = List<Excerpt>()
+    for track, heard in meeting.sizes_in(number) {
+      excerpts.push(
+        Excerpt(@tracks[track][offset * size..][..layout.reach + size], layout.reach, heard)
+      )
+    }
+
+    allocated = allocation.allocate(excerpts, leaders[offset], layout, spare + 8 * frame_bytes)
+    allocated.frame.write(layout, edit out)
+    spare = allocated.spare
+  }
+
+  out.finish()
+}
