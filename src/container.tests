@@ -1,3 +1,5 @@
+import ./recordings { next_of }
+
 fn pair() -> Meeting {
   Meeting {
     sample_rate: 16_000,
@@ -14,12 +16,6 @@ fn read_back(file: [u8], blocks: Size) -> (Meeting, List<List<u8>>) {
   }
 
   (meeting, bodies)
-}
-
-fn next_of(file: [u8], edit at: Size, size: Size) -> List<u8> {
-  bytes = file[at..].first_items(size)
-  at += bytes.size
-  bytes
 }
 
 test "the header, worked by hand" {

@@ -9,8 +9,7 @@ import ./frame { Layout }
 import ./leader { Follower }
 import ./meeting { Meeting }
 
-// A batch has about this many samples in all, but enough blocks to keep a few cores busy.
-const batch_samples = 1 << 23
+// A batch has at least this many blocks, to keep a few cores busy.
 const min_batch_blocks = 4
 
 // Each track's samples for a span of frames, after the samples that its first frame can reach.
@@ -23,6 +22,7 @@ pub fn encode<E>(
   rate: Rate,
   read: fn(Int, Int) -> List<List<i16>> fails E,
   add: fn([u8]) fails E,
+  batch_samples: Size = 1 << 23,
 ) {
   frame_bytes = budget.frame_bytes(meeting, rate)
   frame_size = meeting.frame_size()

@@ -27,3 +27,9 @@ test "silence takes no more at a high rate than at the lowest" {
   tracks = [sounds.silence(4000), sounds.silence(4000)]
   expect encoded(tracks, 8000, 1000) == encoded(tracks, 8000, lowest_rate(tracks, 8000))
 }
+
+test "the size of a batch doesn't change the file" {
+  voice = sounds.speech(1, 4700)
+  tracks = [voice, sounds.heard(voice, 15, 0.5), sounds.speech(2, 4100)]
+  expect encoded(tracks, 1000, 16, batch_samples: 1) == encoded(tracks, 1000, 16)
+}

@@ -1,5 +1,6 @@
-// Runs the encoder on tracks in memory, for the other tests.
+// Runs the encoder and the decoder on tracks in memory, for the other tests.
 import ./budget { Rate }
+import ./decoder
 import ./encoder
 import ./meeting { Meeting, SampleRate, Track }
 
@@ -18,7 +19,12 @@ pub fn lowest_rate(tracks: [List<i16>], sample_rate: SampleRate) -> Rate {
   1
 }
 
-pub fn encoded(tracks: [List<i16>], sample_rate: SampleRate, rate: Rate) -> List<u8> {
+pub fn encoded(
+  tracks: [List<i16>],
+  sample_rate: SampleRate,
+  rate: Rate,
+  batch_samples: Size = 1 << 20,
+) -> List<u8> {
   var file = List<u8>()
   encoder.encode(
     meeting_of(tracks, sample_rate),
@@ -27,7 +33,34 @@ pub fn encoded(tracks: [List<i16>], sample_rate: SampleRate, rate: Rate) -> List
       samples => List.filled_by(to - from, i => samples.get(from + i) else 0)
     ),
     bytes => file.extend(bytes),
+    batch_samples,
   )
 
   file
+}
+
+pub fn blocks_of(file: [u8]) -> (Meeting, List<decoder.Block>) {
+  var at: Size = 0, blocks = List<decoder.Block>()
+  var opened = decoder.open(size => next_of(file, edit at, size))
+  while opened.next_block(size => next_of(file, edit at, size)) is some(block) {
+    blocks.push(block)
+  }
+
+  (opened.meeting, blocks)
+}
+
+pub fn decoded(file: [u8]) -> List<List<i16>> {
+  (meeting, blocks) = blocks_of(file)
+  var player = decoder.Player(meeting), tracks = List.filled(meeting.tracks.size, List<i16>())
+  for block in blocks {
+    for i, samples in player.play(block) { tracks[i].extend(samples) }
+  }
+
+  tracks
+}
+
+pub fn next_of(file: [u8], edit at: Size, size: Size) -> List<u8> {
+  bytes = file[at..].first_items(size)
+  at += bytes.size
+  bytes
 }

@@ -1,0 +1,87 @@
+// Reads a .huddle file back, a block at a time, and plays its frames.
+import cursor
+import cursor/low_bits
+import ./container { BadFile, Chain, Span, block_frames }
+import ./frame { Frame, Layout }
+import ./meeting { Length, Meeting }
+
+pub type Decoder { pub readonly meeting: Meeting, chain: Chain, frames_read: Length = 0 }
+pub data Block { span: Span, frames: List<Frame> }
+
+// `next(n)` returns the file's next n bytes, or fewer at its end.
+pub fn open<E>(next: fn(Size) -> List<u8> fails E) -> Decoder {
+  var chain = Chain()
+  meeting = chain.read_header(next)
+  Decoder { meeting, chain }
+}
+
+// Returns none once the whole file has been read and checked.
+pub fn Decoder.next_block<E>(edit self, next: fn(Size) -> List<u8> fails E) -> Block? {
+  frame_count = @meeting.frame_count()
+  if @frames_read >= frame_count {
+    if not next(1).is_empty() { fail BadFile.trailing_bytes }
+    return none
+  }
+
+  span = Span { first: @frames_read, end: min(@frames_read + block_frames, frame_count) }
+  @frames_read = span.end
+  body = @chain.read(next)
+  parse_block(body, @meeting, span) catch cursor.Error(_) { fail BadFile.bad_block }
+}
+
+fn parse_block(body: [u8], meeting: Meeting, span: Span) -> Block {
+  claim never panics
+
+  layout = Layout(meeting)
+  var bits = low_bits.reader(body), frames = List<Frame>()
+  for number in span.first..span.end {
+    frames.push(frame.read(edit bits, layout, meeting.sizes_in(number)))
+  }
+
+  if bits.remaining() >= 8 { fail BadFile.bad_block }
+  Block { span, frames }
+}
+
+// Turns blocks into samples. Each track's tape holds the end of the block before, which a delayed
+// copy looks back on, and then the current block.
+pub type Player { meeting: Meeting, tapes: List<List<i16>> }
+
+pub fn Player.new(meeting: Meeting) -> Player {
+  tape = List.filled(meeting.reach() + block_frames * meeting.frame_size(), i16(0))
+  Player { meeting, tapes: List.filled(meeting.tracks.size, tape) }
+}
+
+// Takes the file's next block, and returns each track's samples in it.
+pub fn Player.play(edit self, block: Block) -> List<List<i16>> {
+  reach = @meeting.reach()
+  for edit tape in @tapes {
+    tape.copy_items(tape.size - reach, 0, reach)
+    tape[reach..].fill(0)
+  }
+
+  for offset, frame in block.frames {
+    start = reach + offset * @meeting.frame_size()
+    play_frame(frame, @meeting.sizes_in(block.span.first + offset), start, edit @tapes)
+  }
+
+  List.filled_by(@meeting.tracks.size, index => {
+    track = @meeting.tracks[index]
+    size = @meeting.samples_before(track, block.span.end)
+      - @meeting.samples_before(track, block.span.first)
+    copy @tapes[index][reach..][..size]
+  })
+}
+
+// The direct tracks go first, since the copies are made from them.
+fn play_frame(frame: Frame, sizes: [meeting.FrameSize], start: Size, edit tapes: [List<i16>]) {
+  for track, role in frame.roles {
+    if role is :direct(voice) { voice.play(edit tapes[track][start..start + sizes[track]]) }
+  }
+
+  for track, role in frame.roles {
+    :copied(echo) = role else continue
+    tapes.edit_two(echo.source, track, (edit source, edit tape) => {
+      echo.play(source, start, edit tape[start..start + sizes[track]])
+    })
+  }
+}
