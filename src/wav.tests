@@ -1,0 +1,88 @@
+fn parsed(file: [u8], unseen: Size = 0) -> Wav {
+  parse(file.size + unseen, (at, size) => file.slice(at, at + size))
+}
+
+fn channels_of(file: [u8]) -> List<List<i16>> {
+  Wav { format, start, length } = parsed(file)
+  List.filled_by(format.channels, channel => {
+    var out = List.filled(length, i16(0))
+    format.extract(file[start..][..length * format.stride()], channel, edit out)
+    out
+  })
+}
+
+fn chunk(id: Str, body: [u8]) -> List<u8> {
+  concat([id, u32(body.size).le_bytes(), body, List.filled(body.size % 2, u8(0))])
+}
+
+// The fields of a fmt chunk, at 8 kHz.
+fn fields(tag: u16, channels: u8, bits: u8) -> List<u8> {
+  concat([
+    tag.le_bytes(),
+    [channels, 0, 0x40, 0x1f, 0, 0, 0, 0, 0, 0, channels * (bits / 8), 0, bits, 0],
+  ])
+}
+
+fn file_of(format: [u8], samples: [u8]) -> List<u8> {
+  chunk("RIFF", concat([
+    "WAVE",
+    chunk("JUNK", "odd"),
+    chunk("fmt ", format),
+    chunk("data", samples),
+    chunk("LIST", "tags"),
+  ]))
+}
+
+test "what it writes reads back" (samples: List<i16>, sample_rate: SampleRate) {
+  file = header(sample_rate, samples.size) + to_bytes(samples)
+  expect channels_of(file) == [samples]
+  expect parsed(file).format.sample_rate == sample_rate
+}
+
+test "channels are taken apart, and other chunks are skipped" {
+  expect channels_of(file_of(fields(1, 2, 16), to_bytes([1, -2, 3, -4]))) == [[1, 3], [-2, -4]]
+  expect channels_of(file_of(fields(1, 1, 16), [])) == [[]]
+}
+
+test "wider samples are rounded to 16 bits" {
+  extensible = fields(0xfffe, 1, 24) + [22, 0, 24, 0, 0, 0, 0, 0, 1, 0] + List.filled(14, u8(0))
+  expect channels_of(file_of(extensible, [0x80, 1, 0, 0xff, 0xff, 0x7f, 0x7f, 0, 0x80]))
+    == [[2, 32767, -32768]]
+  expect channels_of(file_of(fields(1, 1, 32), [9, 0x90, 0xfe, 0xff])) == [[-1]]
+
+  var floats = List<u8>()
+  for value in [F32(0.5), -7.0, 1.0, F32.nan()] { floats.put_le32(value.bits()) }
+  expect channels_of(file_of(fields(3, 1, 32), floats)) == [[16384, -32768, 32767, 0]]
+}
+
+test "a track of more than 4 GB is written and read as RF64" {
+  start = header(48_000, 1 << 32)
+  expect start.starts_with("RF64") and start.le64(20) == u64(start.size - 8 + (2 << 32))
+  expect parsed(start, unseen: 2 << 32).length == 1 << 32
+}
+
+test "a file that was written to a pipe runs to its end" {
+  var file = header(8000, 0) + to_bytes([5, 6])
+  file.store_le32(40, unknown_size)
+  expect channels_of(file) == [[5, 6]]
+}
+
+test "a size that would drop samples is refused" {
+  expect parsed(header(8000, 0) + to_bytes([5, 6])) fails :malformed
+  expect parsed(header(8000, 1), unseen: 2 + (1 << 32)) fails :malformed
+}
+
+test "other files are refused" {
+  expect parsed("ID3 and then an MP3") fails :not_wav
+  expect parsed(header(8000, 2) + to_bytes([5])) fails :cut_short
+  expect parsed(file_of(fields(7, 1, 8), [])) fails :unsupported
+  expect parsed(file_of(fields(1, 0, 16), [])) fails :malformed
+  expect parsed(file_of(fields(1, 2, 16), [0, 0])) fails :malformed
+}
+
+test "no damaged byte makes it panic" {
+  var file = file_of(fields(1, 2, 16), to_bytes([1, 2, 3, 4]))
+  file[each(0..file.size)] = each(0, 1, 0xff)
+  channels = channels_of(file) catch _ { return }
+  expect channels.size == 2
+}
