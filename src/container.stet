@@ -12,7 +12,7 @@ import cursor
 import leb128
 import ./meeting { Length, Meeting, Name, SampleRate, Track, Tracks }
 
-const signature = "HUDDLE1\n"
+pub const signature = "HUDDLE1\n"
 const chunk_overhead = 8
 
 // A block in which every track has the widest codes is still smaller than this.
