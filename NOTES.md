@@ -11,5 +11,5 @@
 3. The file is never larger than the rate that I chose allows.
 4. Spare bits go first to the track with the most unexplained sound.
 5. The lead follows whoever is speaking, and the leader is always coded directly.
-6. A damaged file is refused, and a run that fails never costs me a recording or leaves half an output.
+6. A damaged file is refused, and a run that fails never costs me a recording or passes off half a file as whole.
 7. Encoding and decoding are faster than playback.

@@ -2,16 +2,19 @@ import cli
 import error
 import io
 import system
+import ./archive
 import ./budget { Rate }
 import ./container
 import ./encoder
+import ./export
 import ./microphones
 
 // Compresses a table of microphones by following whoever is speaking.
 data Options { command: Command }
 
 type Command =
-  | encode(wav: Files, Encode)  // compress WAV files, in which each channel is a microphone
+  | encode(wav: Files, Encode)      // compress WAV files, in which each channel is a microphone
+  | decode(file: cli.File, Decode)  // export separate tracks, and a timeline of leaders
 
 type Files = List<cli.File> where it.size > 0
 
@@ -20,8 +23,13 @@ data Encode {
   out: cli.File,  // the file to write
 }
 
+data Decode {
+  out: cli.File,  // the folder to write into
+}
+
 Options is cli.Cli { command as "COMMAND" }
 Encode is cli.Cli { rate as "-r --rate KBITS", out as "-o --out FILE" }
+Decode is cli.Cli { out as "-o --out FOLDER" }
 
 fn encode(inputs: [Path], rate: Rate, out: Path) {
   table = microphones.open(inputs)
@@ -46,6 +54,7 @@ fn run(command: Command) {
   match command {
     :encode(files, options) =>
       encode(files.map(file => file.path()), options.rate, options.out.path())
+    :decode(file, options) => export.save(archive.open(file.path()), options.out.path())
   }
 }
 

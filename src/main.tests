@@ -1,6 +1,7 @@
 // These tests run the real main on a simulated machine.
 import server/scenarios {
-  CommandResult, check_all_or_nothing, check_concurrent, read_file_bytes, run_command, write_file,
+  CommandResult, check_all_or_nothing, check_concurrent, main_host, read_file, read_file_bytes,
+  run_command, write_file,
 }
 import ./recordings
 import ./sounds { heard, mixed, silence, speech }
@@ -77,4 +78,69 @@ test "whatever fails, encode leaves a whole file or none" with scenarios {
 
 test "of two encodes to one file, one wins" with scenarios {
   with_recordings(() => check_concurrent("encode anna.wav -r 12 -o m", "encode bo.wav -r 9 -o m"))
+}
+
+fn encode_conversation() {
+  expect run_command("encode anna.wav bo.wav -r 12 -o m") == CommandResult {}
+}
+
+// The files in the folder that the tests decode into.
+fn exported() -> List<Text> {
+  var names = List<Text>()
+  main_host().edit_disk(disk => { names = disk.files.keys() })
+  names.filter_map(name => name.cut_text("out/").1.map(rest => "{rest}")).sorted()
+}
+
+test "decode exports each track and the timeline" with scenarios {
+  with_recordings(() => {
+    encode_conversation()
+    expect run_command("decode m -o out") == CommandResult {}
+    expect exported() == ["1-anna.wav", "2-bo.wav", "timeline.csv"]
+    expect read_file("out/timeline.csv")
+      == "start,end,track,name\n0.000,0.300,1,anna\n0.300,0.610,2,bo\n"
+
+    tracks = recordings.decoded(read_file_bytes("m") else panic("it was written"))
+    expect read_file_bytes("out/1-anna.wav") == wav_of(tracks[0])
+    expect read_file_bytes("out/2-bo.wav") == wav_of(tracks[1])
+  })
+}
+
+test "decode exports nothing from a damaged file" with scenarios {
+  with_recordings(() => {
+    encode_conversation()
+    var file = read_file_bytes("m") else panic("it was written")
+    write_file("cut.huddle", file[..file.size - 1])
+    file[file.size - 9] ^= 4
+    write_file("bad.huddle", file)
+    expect run_command("decode bo.wav -o out") == refusal(`"bo.wav": it isn't a huddle file`)
+    expect run_command("decode cut.huddle -o out") == refusal(`"cut.huddle": it's cut short`)
+    expect run_command("decode bad.huddle -o out")
+      == refusal(`"bad.huddle": it's damaged: a size or a checksum is wrong`)
+    expect exported() == []
+  })
+}
+
+test "decode replaces nothing" with scenarios {
+  with_recordings(() => {
+    encode_conversation()
+    original = wav_of(conversation()[each(0, 1)])
+    write_file("out/2-bo.wav", original)
+    expect run_command("decode m -o out") == refusal(`"out/2-bo.wav": it already exists`)
+    expect exported() == ["2-bo.wav"] and read_file_bytes("out/2-bo.wav") == original
+  })
+}
+
+test "two decodes into one folder take turns" with scenarios {
+  with_recordings(() => {
+    encode_conversation()
+    expect run_command("encode bo.wav -r 9 -o other") == CommandResult {}
+    check_concurrent("decode m -o out", "decode other -o out")
+  })
+}
+
+test "whatever fails, decode can be run again" with scenarios {
+  with_recordings(() => {
+    encode_conversation()
+    check_all_or_nothing("decode m -o out", reads: ["--help"])
+  })
 }

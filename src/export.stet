@@ -1,0 +1,89 @@
+// Decodes a file into a folder, as a WAV file for each track and a timeline. They're written in a
+// staging folder, and only moved into place once the whole input has been checked.
+import io
+import ./archive { Archive }
+import ./decoder { Player }
+import ./meeting { Meeting }
+import ./timeline { Timeline }
+import ./wav
+
+const staging_name = "huddle-unfinished"
+const timeline_name = "timeline.csv"
+const compared_bytes = 1 << 20
+
+pub fn save(take archive: Archive, folder: Path) {
+  // Nothing appears in the folder until all of the input has been decoded.
+  claim before io.rename_new(_, _, _) { write_files returned _ }
+
+  io.make_folders(folder)
+  _lock = io.lock("{folder}/")
+  staging: Path = "{folder}/{staging_name}"
+  io.remove_tree(staging)  // A run that was killed may have left it.
+  io.make_folders(staging)
+  {
+    write_files(edit archive, staging)
+
+    // The timeline goes last, so a folder that has it is complete.
+    publish(track_files(archive.meeting()) + [timeline_name], staging, folder)
+  } catch e {
+    as_cleanup(() => io.remove_tree(staging))
+    fail e
+  }
+
+  io.remove_tree(staging)
+}
+
+// It replaces nothing, but accepts a file that's already right, so that a second run can finish the
+// work of one that was killed here.
+fn publish(names: [Text], staging: Path, folder: Path) {
+  var missing = List<Str>()
+  for name in names {
+    if not io.exists("{folder}/{name}") {
+      missing.push(name)
+    } else if not has_same_bytes(io.open("{staging}/{name}"), "{folder}/{name}") {
+      fail io.error("{folder}/{name}", :exists)
+    }
+  }
+
+  for name in missing { io.rename_new("{staging}/{name}", "{folder}/{name}") }
+}
+
+fn has_same_bytes(file: io.File, path: Path) -> Bool {
+  size = file.size()
+  if io.stat(path)?.size != size { return false }
+
+  other = io.open(path)
+  for at in 0..size by compared_bytes {
+    count = min(compared_bytes, size - at)
+    if file.read_exact(at, count) != other.read_exact(at, count) { return false }
+  }
+
+  true
+}
+
+// The numbers keep the tracks in order, and apart if they have the same name.
+fn track_files(meeting: Meeting) -> List<Text> {
+  digits = "{meeting.tracks.size}".size
+  List.filled_by(
+    meeting.tracks.size,
+    i => "{(i + 1).zero_pad(digits)}-{meeting.tracks[i].name}.wav",
+  )
+}
+
+fn write_files(edit archive: Archive, folder: Path) {
+  meeting = archive.meeting()
+  var files = List<io.File>()
+  for i, name in track_files(meeting) {
+    files.push(io.create_new("{folder}/{name}", replacing: none))
+    files[i].add(wav.header(meeting.sample_rate, meeting.tracks[i].length))
+  }
+
+  var player = Player(meeting), timeline = Timeline()
+  while archive.next_block() is some(block) {
+    for i, samples in player.play(block) { files[i].add(wav.to_bytes(samples)) }
+    for frame in block.frames { timeline.add_frame(frame.leader) }
+  }
+
+  for file in files { file.sync() }
+  io.save("{folder}/{timeline_name}", timeline.csv(meeting))
+}
