@@ -7,6 +7,7 @@ import ./budget { Rate }
 import ./container
 import ./encoder
 import ./export
+import ./listing
 import ./microphones
 
 // Compresses a table of microphones by following whoever is speaking.
@@ -15,6 +16,7 @@ data Options { command: Command }
 type Command =
   | encode(wav: Files, Encode)      // compress WAV files, in which each channel is a microphone
   | decode(file: cli.File, Decode)  // export separate tracks, and a timeline of leaders
+  | inspect(file: cli.File)         // print how each track is stored in each frame, as CSV
 
 type Files = List<cli.File> where it.size > 0
 
@@ -50,11 +52,21 @@ fn may_replace(path: Path) -> Bool {
   io.open(path).read_exact(0, container.signature.size) == container.signature.bytes
 }
 
+fn inspect(path: Path) {
+  var opened = archive.open(path)
+  meeting = opened.meeting()
+  io.with_stdout(add => {
+    add(listing.heading)
+    while opened.next_block() is some(block) { add(listing.rows_of(block, meeting)) }
+  })
+}
+
 fn run(command: Command) {
   match command {
     :encode(files, options) =>
       encode(files.map(file => file.path()), options.rate, options.out.path())
     :decode(file, options) => export.save(archive.open(file.path()), options.out.path())
+    :inspect(file) => inspect(file.path())
   }
 }
 

@@ -144,3 +144,15 @@ test "whatever fails, decode can be run again" with scenarios {
     check_all_or_nothing("decode m -o out", reads: ["--help"])
   })
 }
+
+test "inspect lists every track in every frame" with scenarios {
+  with_recordings(() => {
+    expect run_command("encode anna.wav bo.wav -r 7 -o m") == CommandResult {}
+    listed = run_command("inspect m")
+    rows = listed.stdout.lines()
+    expect listed.exit_code == 0 and rows.size == 1 + 2 * 31
+    expect rows[..3] == [
+      "start,track,role,bits,source,delay,gain", "0.000,1,leader,2,,,", "0.000,2,copy,0,1,5,0.125",
+    ]
+  })
+}
