@@ -2,6 +2,7 @@
 // coding can't be vectorized, but 16 can run side by side. A first pass tries every width, which
 // shows what more bits would buy. A second tries 16 scales at the width that was bought.
 import arrays
+import math { dot }
 import ./meeting { Energy }
 import ./voice { Compander, Predictor, Scale, Tuning, Voice, Weight, Width }
 
@@ -123,7 +124,9 @@ fn scale_near(span: F64) -> Scale {
 simd fn moments_of(samples: [F32]) -> Moments {
   require samples.size >= lead_in
 
-  (x, a, b) = (samples[2..], samples[1..samples.size - 1], samples[..samples.size - 2])
+  var wide = List.filled(samples.size, 0.0)
+  for i, sample in samples { wide[i] = F64(sample) }
+  (x, a, b) = (wide[2..], wide[1..wide.size - 1], wide[..wide.size - 2])
   Moments {
     xx: dot(x, x),
     xa: dot(x, a),
@@ -132,20 +135,6 @@ simd fn moments_of(samples: [F32]) -> Moments {
     ab: dot(a, b),
     bb: dot(b, b),
   }
-}
-
-inline fn dot(a: [F32], b: [F32]) -> F64 {
-  require a.size == b.size
-
-  var sums = [0.0; lanes], at: Size = 0
-  while at + lanes <= a.size {
-    for k in 0..lanes { sums[k] += F64(a[at + k]) * F64(b[at + k]) }
-    at += lanes
-  }
-
-  var total = sums.sum()
-  for i in at..a.size { total += F64(a[i]) * F64(b[i]) }
-  total
 }
 
 // Solves for the weights that miss least, if the earlier samples carry this much noise.
