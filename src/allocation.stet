@@ -8,6 +8,10 @@ import ./ladder { Ladder }
 import ./meeting { Energy, FrameSize, TrackIndex }
 import ./voice { Width }
 
+// Only a frame's first few direct tracks are tried as sources. That's more people than ever talk at
+// once, and trying every pair among hundreds of tracks would be slower than playback.
+const max_sources = 8
+
 // How a track will be stored, unless it gets more bits.
 type Choice = direct(Width, FrameSize) | copied(Echo)
 
@@ -43,7 +47,9 @@ pub fn allocate(tracks: [Excerpt], leader: Size, layout: Layout, bits: Size) -> 
     before = choices[winner]
     choices[winner] = :direct(bid.width, tracks[winner].size)
     spare -= choices[winner].bits(layout) - before.bits(layout)
-    if before is :copied(_) { offer_source(winner, tracks, edit choices, edit seats) }
+    if before is :copied(_) and choices.count(choice => choice is :direct(_, _)) <= max_sources {
+      offer_source(winner, tracks, edit choices, edit seats)
+    }
   }
 
   Allocated { frame: Frame(leader, coded(choices, seats, tracks, layout)), spare }

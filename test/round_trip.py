@@ -91,10 +91,10 @@ def check_long_meeting(tracks):
 
 
 def check_most_tracks():
-    """Unrelated noise at a high rate is the slowest case, since every pair of tracks is searched."""
-    write_wav("hall.wav", random.Random(1).randbytes(2 * 255 * 8000 * 4), 8000, channels=255)
-    round_trip("hall", ["hall.wav"], 8000, 4)
-    assert len(read_wav("hall/255-hall-255.wav", 8000)) == 4 * 8000
+    """Unrelated noise at a high rate is the slowest case, since every track earns many bits."""
+    write_wav("hall.wav", random.Random(1).randbytes(2 * 255 * 48000 * 2), 48000, channels=255)
+    round_trip("hall", ["hall.wav"], 100_000, 2)
+    assert len(read_wav("hall/255-hall-255.wav", 48000)) == 2 * 48000
 
 
 check_meeting(record(16000), 16000, 96)
