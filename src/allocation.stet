@@ -1,6 +1,7 @@
-// Shares one frame's bits among its tracks. At first the leader has one bit for each sample, and
-// every other track is a copy of it. Then, a step at a time, the track with the most unexplained
-// sound gets the fewest bits that halve it, until no track can afford such a step.
+// Shares one frame's bits among its tracks. At first the leader has two bits for each sample, or
+// one if that's all there is, and every other track is a copy of it. Then, a step at a time, the
+// track with the most unexplained sound gets the fewest bits that halve it, until none can afford a
+// step.
 import ./echo { Echo }
 import ./excerpt { Excerpt }
 import ./frame { Frame, Layout, Role }
@@ -30,7 +31,9 @@ pub fn allocate(tracks: [Excerpt], leader: Size, layout: Layout, bits: Size) -> 
   claim layout.frame_bits(result.frame.roles) + result.spare == bits
   claim result.frame.leader == leader and result.frame.roles.size == tracks.size
 
-  var (choices, seats) = start_with(leader, tracks)
+  has_second_bit =
+    bits >= layout.fewest_bits(tracks.size, tracks[leader].size) + tracks[leader].size
+  var (choices, seats) = start_with(leader, tracks, has_second_bit)
   var spare: Size = bits - layout.index_bits - choices.sum(choice => choice.bits(layout))
   loop {
     invariant covers(choices, tracks) and is_anchored(leader, choices)
@@ -104,7 +107,12 @@ fn Choice.bits(self, layout: Layout) -> Size {
   }
 }
 
-fn start_with(leader: TrackIndex, tracks: [Excerpt]) -> (List<Choice>, List<Seat>) {
+// One bit has only one size of step, so the leader gets a second before any bits count as spare.
+fn start_with(
+  leader: TrackIndex,
+  tracks: [Excerpt],
+  has_second_bit: Bool,
+) -> (List<Choice>, List<Seat>) {
   require leader < tracks.size
   claim covers(result.0, tracks) and is_anchored(leader, result.0)
 
@@ -119,8 +127,14 @@ fn start_with(leader: TrackIndex, tracks: [Excerpt]) -> (List<Choice>, List<Seat
 
     if i == leader {
       ladder = Ladder(track.with_lead_in())
-      choices.push(:direct(1, track.size))
-      seats.push(Seat { unexplained: ladder.unexplained_at(1), ladder })
+      width = if has_second_bit and ladder.unexplained_at(2) < ladder.unexplained_at(1) {
+        2
+      } else {
+        1
+      }
+
+      choices.push(:direct(width, track.size))
+      seats.push(Seat { unexplained: ladder.unexplained_at(width), ladder })
     } else {
       fit = track.fit(tracks[leader], leader)
       choices.push(:copied(fit.echo))

@@ -52,6 +52,13 @@ test "a murmur earns bits only after the leader is well explained" {
   expect widths(allocate(excerpts(microphones), 0, layout, fewest + 9 * size).frame.roles)[2] > 0
 }
 
+test "the leader's second bit comes before a second speaker's first" {
+  microphones = table_with(7000.0)
+  expect widths(allocate(excerpts(microphones), 0, layout, fewest + 99).frame.roles) == [1, 0, 0, 0]
+  expect widths(allocate(excerpts(microphones), 0, layout, fewest + 199).frame.roles)
+    == [2, 0, 0, 0]
+}
+
 test "silence takes no spare bits" {
   microphones = List.filled(4, sounds.silence(reach + size))
   expect allocate(excerpts(microphones), 3, layout, fewest + 5000).spare == 5000
@@ -70,6 +77,8 @@ test "the neediest track that can be paid wins, and the first of a tie" {
 fn model_widths(tracks: [Excerpt], leader: Size, bits: Size) -> List<Int> {
   ladders = tracks.map(track => Ladder(track.with_lead_in()))
   var chosen = List.filled_by(4, i => Int(i == leader))
+  helps = ladders[leader].unexplained_at(2) < ladders[leader].unexplained_at(1)
+  if helps and bits >= fewest + size { chosen[leader] = 2 }
   loop {
     var most = 0, next = copy chosen
     for i, track in tracks {
