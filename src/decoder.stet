@@ -53,6 +53,12 @@ pub fn Player.new(meeting: Meeting) -> Player {
 
 // Takes the file's next block, and returns each track's samples in it.
 pub fn Player.play(edit self, block: Block) -> List<List<i16>> {
+  // Each track gets exactly the samples that it has in the block's frames.
+  claim result.size == @meeting.tracks.size and every index, track in @meeting.tracks {
+    @meeting.samples_before(track, block.span.first) + result[index].size
+      == @meeting.samples_before(track, block.span.end)
+  }
+
   reach = @meeting.reach()
   for edit tape in @tapes {
     tape.copy_items(tape.size - reach, 0, reach)

@@ -66,6 +66,10 @@ pub fn Meeting.reach(self) -> FrameSize { @sample_rate * reach_ms / 1000 }
 
 // How many of a track's samples come before this frame.
 pub fn Meeting.samples_before(self, track: Track, frame: Length) -> Length {
+  // The frames start with a track's first sample, and go on until its last.
+  claim if frame == 0 { result == 0 }
+  claim if frame == @frame_count() and @tracks.has(track) { result == track.length }
+
   min(frame * @frame_size(), track.length)
 }
 
