@@ -2,6 +2,7 @@
 import error
 import io
 import system
+import tasks
 import ./container { BadFile }
 import ./decoder { Block, Decoder }
 import ./frame { BadFrame }
@@ -31,6 +32,7 @@ pub fn Archive.next_block(edit self) -> Block? {
 }
 
 fn next_bytes(edit reader: io.Reader, size: Size) -> List<u8> {
+  if not tasks.yield_now() { fail io.Error { path: reader.name, reason: :canceled } }
   available = min(reader.fill(size), size)
   bytes = copy reader.buffered()[..available]
   reader.skip(available)

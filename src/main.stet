@@ -1,7 +1,9 @@
 import cli
 import error
 import io
+import sockets
 import system
+import tasks
 import ./archive
 import ./budget { Rate }
 import ./container
@@ -34,6 +36,8 @@ Encode is cli.Cli { rate as "-r --rate KBITS", out as "-o --out FILE" }
 Decode is cli.Cli { out as "-o --out FOLDER" }
 
 fn encode(inputs: [Path], rate: Rate, out: Path) {
+  claim before io.save_with(path, _, _) { may_replace(path) returned true }
+
   table = microphones.open(inputs)
   if not may_replace(out) {
     fail error.other("{out}: it exists, and isn't a huddle file, so it was left alone")
@@ -70,8 +74,22 @@ fn run(command: Command) {
   }
 }
 
+fn exit_code_of(command: Command) -> u8 {
+  run(command) catch e {
+    if tasks.is_canceled() { return 1 }
+    if e is io.Error { reason: :closed, .. } { return 141 }  // as after `| head`
+    return io.report(1, "huddle: {system.unquoted_line("{e}")}")
+  }
+
+  0
+}
+
 fn main() -> u8 {
   options = cli.read<Options>("huddle") catch e { return cli.report(e) }
-  run(options.command) catch e { return io.report(1, "huddle: {system.unquoted_line("{e}")}") }
-  0
+
+  // Ctrl-C cancels the work, which then removes the files that it hadn't finished.
+  (code, signal) =
+    sockets.until_signal([:int, :term, :hup], 5s, () => exit_code_of(options.command))
+  if signal is some(received) { Signals.exit_with_signal(received) }
+  code
 }

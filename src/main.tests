@@ -1,7 +1,7 @@
 // These tests run the real main on a simulated machine.
 import server/scenarios {
   CommandResult, check_all_or_nothing, check_concurrent, main_host, read_file, read_file_bytes,
-  run_command, write_file,
+  run_command, start_command, write_file,
 }
 import ./recordings
 import ./sounds { heard, mixed, silence, speech }
@@ -154,5 +154,14 @@ test "inspect lists every track in every frame" with scenarios {
     expect rows[..3] == [
       "start,track,role,bits,source,delay,gain", "0.000,1,leader,2,,,", "0.000,2,copy,0,1,5,0.125",
     ]
+  })
+}
+
+test "a reader that goes away ends inspect with 141" with scenarios {
+  with_recordings(() => {
+    encode_conversation()
+    process = start_command("inspect m")
+    process.close_output()
+    expect process.wait_for_exit(1m) == 141
   })
 }

@@ -3,6 +3,7 @@ import error
 import io
 import parallel
 import system
+import tasks
 import ./meeting { Meeting, Name, Track }
 import ./wav { BadWav, Wav }
 
@@ -43,7 +44,11 @@ pub fn open(paths: [Path]) -> Microphones {
 
 fn open_input(path: Path) -> Input {
   file = io.open(path)
-  if file.stat().kind is not :file { fail file.error(:not_file) }
+  kind = file.stat().kind
+  if kind is not :file {
+    fail file.error(if kind is :folder { :is_folder } else { :not_file })
+  }
+
   parsed = wav.parse(file.size(), (at, size) => file.read_exact(at, size)) catch BadWav(problem) {
     fail error.other("{file.name}: {system.unquoted_line(problem.message)}")
   }
@@ -71,6 +76,8 @@ pub fn Microphones.read(self, from: Int, to: Int) -> List<List<i16>> {
 }
 
 fn Input.read(self, from: Int, to: Int) -> List<List<i16>> {
+  if not tasks.yield_now() { fail @file.error(:canceled) }
+
   Wav { format, start, length } = @wav
   first = max(from, 0)
   count = max(min(to, length) - first, 0)

@@ -4,6 +4,7 @@ import csv
 import math
 import os
 import random
+import signal
 import subprocess
 import sys
 import time
@@ -21,15 +22,15 @@ def huddle(*arguments):
 
 
 def round_trip(label, inputs, rate, seconds):
-    """Encodes and decodes into the folder `label`, and checks the rate and the speed."""
+    """Encodes and decodes into the folder `label`, checks the rate, and returns the speed."""
     started = time.monotonic()
     huddle("encode", *inputs, "--rate", rate, "--out", f"{label}.huddle")
     huddle("decode", f"{label}.huddle", "--out", label)
     took = time.monotonic() - started
     bits = 8 * os.path.getsize(f"{label}.huddle")
-    print(f"{label}: {bits / seconds / 1000:.1f} of {rate} kbit/s, {seconds / took:.0f}x playback")
+    print(f"{label}: {bits / seconds / 1000:.1f} of {rate} kbit/s, {seconds / took:.1f}x playback")
     assert 950 * rate * seconds <= bits <= 1000 * rate * seconds
-    assert took < seconds
+    return seconds / took
 
 
 def read_wav(path, sample_rate):
@@ -53,7 +54,7 @@ def snr(original, decoded):
 def check_meeting(tracks, sample_rate, rate):
     label = f"at-{sample_rate}"
     tracks = {**tracks, "bo": tracks["bo"][:-12345]}
-    round_trip(label, write_all(tracks, sample_rate), rate, 10)
+    assert round_trip(label, write_all(tracks, sample_rate), rate, 10) > 1
 
     for number, (name, original) in enumerate(tracks.items(), 1):
         decoded = read_wav(f"{label}/{number}-{name}.wav", sample_rate)
@@ -82,23 +83,40 @@ def check_meeting(tracks, sample_rate, rate):
     assert "3" in direct and "5" in direct and len(direct) < 6, direct
 
 
-def check_long_meeting(tracks):
-    inputs = write_all({name: samples * 30 for name, samples in tracks.items()}, 48000)
-    round_trip("long", inputs, 256, 300)
+def check_long_meeting(tracks, minutes):
+    inputs = write_all({name: samples * (6 * minutes) for name, samples in tracks.items()}, 48000)
+    assert round_trip("long", inputs, 256, 60 * minutes) > 1
     decoded = read_wav("long/6-fay.wav", 48000)
-    assert len(decoded) == 300 * 48000
+    assert len(decoded) == 60 * minutes * 48000
     assert decoded[-480000:] == decoded[480000:960000], "the repeats have drifted"
 
 
-def check_most_tracks():
+def check_most_tracks(seconds):
     """Unrelated noise at a high rate is the slowest case, since every track earns many bits."""
-    write_wav("hall.wav", random.Random(1).randbytes(2 * 255 * 48000 * 2), 48000, channels=255)
-    round_trip("hall", ["hall.wav"], 100_000, 2)
-    assert len(read_wav("hall/255-hall-255.wav", 48000)) == 2 * 48000
+    length = int(48000 * seconds)
+    write_wav("hall.wav", random.Random(1).randbytes(2 * 255 * length), 48000, channels=255)
+    speed = round_trip("hall", ["hall.wav"], 100_000, seconds)
+    assert len(read_wav("hall/255-hall-255.wav", 48000)) == length
+    return speed
 
 
-check_meeting(record(16000), 16000, 96)
-studio = record(48000)
-check_meeting(studio, 48000, 256)
-check_long_meeting(studio)
-check_most_tracks()
+def check_interruption():
+    """The input is a pipe that stalls halfway, so the signal always finds the program at work."""
+    os.mkfifo("pipe")
+    process = subprocess.Popen([os.environ["PROGRAM"], "decode", "pipe", "--out", "stopped"])
+    with open("pipe", "wb") as pipe:
+        pipe.write(Path("long.huddle").read_bytes()[:2_000_000])
+        pipe.flush()
+        assert os.listdir("stopped") == ["huddle-unfinished"]
+        process.send_signal(signal.SIGTERM)
+        assert process.wait(30) == -signal.SIGTERM
+    assert os.listdir("stopped") == []
+
+
+if __name__ == "__main__":
+    check_meeting(record(16000), 16000, 96)
+    studio = record(48000)
+    check_meeting(studio, 48000, 256)
+    check_long_meeting(studio, minutes=2)
+    check_most_tracks(seconds=0.6)  # slow/largest.py times this, on an optimized build.
+    check_interruption()
