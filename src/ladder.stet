@@ -1,21 +1,20 @@
 // Codes one frame of a track directly. Each code depends on the rounding of the one before, so one
 // coding can't be vectorized, but 16 can run side by side. A first pass tries every width, which
 // shows what more bits would buy. A second tries 16 scales at the width that was bought.
-import arrays
 import math { dot }
 import ./meeting { Energy }
 import ./voice { Compander, Predictor, Scale, Tuning, Voice, Weight, Width }
 
 const lanes = voice.max_width
 
+type Row = [F32; lanes]
+
 // The samples that are passed in start with this many from before the frame.
 pub const lead_in = 2
 
-// A way to code the frame, and the sound that it leaves unexplained.
-pub data Rung { tuning: Tuning, unexplained: Energy }
-
-// It has a rung for each width, from the narrowest up.
-pub type Ladder { rungs: [Rung; lanes] }
+// For each width from the narrowest up, a way to code the frame and the sound that it leaves
+// unexplained.
+pub type Ladder { tunings: List<Tuning>, errors: List<Energy> }
 
 // Sums of products over a frame, of each sample (x), the last one (a) and the one before that (b).
 data Moments { xx: F64, xa: F64, xb: F64, aa: F64, ab: F64, bb: F64 }
@@ -24,25 +23,22 @@ pub fn Ladder.new(samples: [F32]) -> Ladder {
   require samples.size >= lead_in
 
   moments = moments_of(samples)
-  tunings: [Tuning; lanes] = arrays.filled_by(lane => estimate_tuning(samples, moments, lane + 1))
-  var no_levels = List<[F32; lanes]>()
+  tunings = List.filled_by(lanes, lane => estimate_tuning(samples, moments, lane + 1))
+  var no_levels = List<Row>()
   errors = try_tunings(samples, tunings, edit no_levels)
-  Ladder {
-    rungs: arrays.filled_by(lane => Rung { tuning: tunings[lane], unexplained: errors[lane] }),
-  }
+  Ladder { tunings, errors }
 }
 
-pub fn Ladder.unexplained_at(self, width: Width) -> Energy { @rungs[width - 1].unexplained }
+pub fn Ladder.unexplained_at(self, width: Width) -> Energy { @errors[width - 1] }
 
-// Codes the samples that the ladder was made from, at least as well as its rung said.
+// Codes the samples that the ladder was made from, at least as well as it said for that width.
 pub fn Ladder.code(self, samples: [F32], width: Width) -> Voice {
   require samples.size >= lead_in
   claim result.tuning.width == width and result.codes.size == samples.size - lead_in
 
-  Tuning { scale, predictor, .. } = @rungs[width - 1].tuning
+  Tuning { scale, predictor, .. } = @tunings[width - 1]
   lowest = (scale - lanes / 2).clamp(0, voice.max_scale + 1 - lanes)
-  tunings: [Tuning; lanes] =
-    arrays.filled_by(lane => Tuning { width, scale: lowest + lane, predictor })
+  tunings = List.filled_by(lanes, lane => Tuning { width, scale: lowest + lane, predictor })
   var levels = List.filled(samples.size - lead_in, [F32(0); lanes])
   errors = try_tunings(samples, tunings, edit levels)
   best = errors.find_min_by(error => error) else panic("there are lanes")
@@ -60,25 +56,18 @@ fn to_i16(whole: F32) -> i16 {
 
 // Codes the samples in each way, and returns the squared errors. It keeps the levels of as many
 // samples as `levels` has room for.
-simd fn try_tunings(
-  samples: [F32],
-  tunings: [Tuning; lanes],
-  edit levels: [[F32; lanes]],
-) -> [Energy; lanes] {
-  require samples.size >= lead_in
+simd fn try_tunings(samples: [F32], tunings: [Tuning], edit levels: [Row]) -> List<Energy> {
+  require samples.size >= lead_in, tunings.size == lanes
 
-  slope = arrays.map(tunings, tuning => tuning.compander().slope)
-  bend = arrays.map(tunings, tuning => tuning.compander().bend)
-  top = arrays.map(tunings, tuning => F32((1 << (tuning.width - 1)) - 1))
-  last_factor = arrays.map(tunings, tuning => voice.to_factor(tuning.predictor.last))
-  before_last_factor = arrays.map(tunings, tuning => voice.to_factor(tuning.predictor.before_last))
+  slope = row_by(k => tunings[k].compander().slope)
+  bend = row_by(k => tunings[k].compander().bend)
+  top = row_by(k => F32((1 << (tunings[k].width - 1)) - 1))
+  last_factor = row_by(k => voice.to_factor(tunings[k].predictor.last))
+  before_last_factor = row_by(k => voice.to_factor(tunings[k].predictor.before_last))
 
   // The compander's inverse is sqrt(offset² + |difference| * stretch) - offset.
-  var offset = [F32(0); lanes], stretch = [F32(0); lanes]
-  for k in 0..lanes {
-    offset[k] = slope[k] / (2.0 * bend[k])
-    stretch[k] = 1.0 / bend[k]
-  }
+  offset = row_by(k => slope[k] / (2.0 * bend[k]))
+  stretch = row_by(k => 1.0 / bend[k])
 
   var before_last = [samples[0]; lanes], last = [samples[1]; lanes], errors = [F32(0); lanes]
   for i, sample in samples[lead_in..] {
@@ -97,7 +86,13 @@ simd fn try_tunings(
     if i < levels.size { levels[i] = level }
   }
 
-  arrays.map(errors, error => error.to_int(0, 1 << 56) else panic("samples have 16 bits"))
+  errors.map(error => error.to_int(0, 1 << 56) else panic("samples have 16 bits"))
+}
+
+inline fn row_by(value_in: fn(Size) -> F32) -> Row {
+  var row = [F32(0); lanes]
+  for k in 0..lanes { row[k] = value_in(k) }
+  row
 }
 
 fn estimate_tuning(samples: [F32], moments: Moments, width: Width) -> Tuning {

@@ -56,7 +56,7 @@ test "full-scale sound doesn't overflow" {
   expect sounds.snr(sound[lead_in..], round_trip(sound, 12)) > 50.0
 }
 
-test "a voice is as good as its rung said, and its codes fit" (
+test "a voice is as good as its ladder said, and its codes fit" (
   rest: List<i16>,
   start: [i16; 2],
   width: Width,
