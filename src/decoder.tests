@@ -61,3 +61,13 @@ test "a forged block is refused, or plays at the right length" (changes: List<(u
 
   expect played.map(track => track.size) == [50, 45, 30]
 }
+
+test "at any sample rate, the lowest rate that's accepted keeps every length" (
+  sample_rate: meeting.SampleRate,
+  short: u8,
+) {
+  size = sample_rate / 50 + 1
+  tracks = [sounds.noise(1, size, 32767), List.filled(short, i16(-32768)), silence(size - 2)]
+  file = encoded(tracks, sample_rate, lowest_rate(tracks, sample_rate))
+  expect decoded(file).map(track => track.size) == tracks.map(track => track.size)
+}
