@@ -13,3 +13,17 @@
 5. The lead follows whoever is speaking, and the leader is always coded directly.
 6. A damaged file is refused, and a run that fails never costs me a recording or passes off half a file as whole.
 7. Encoding and decoding are faster than playback.
+
+## Other rules
+- Input samples are 16, 24 or 32-bit integers or 32-bit floats, in WAV or RF64 files (not pipes). They're rounded to 16 bits, and tracks are exported at 16 bits. Floats beyond full scale clip, and one that isn't a number is silence.
+- A file holds 1 to 255 tracks, at 1 to 384 kHz.
+- A WAV file that's cut short, or whose recorder left its size at 0, is refused.
+- The loudest microphone takes the lead at once if it has over three times the leader's energy, and otherwise after being loudest for five frames in a row. Every frame has a leader, so a pause usually stays with the last speaker.
+- The leader gets two bits per sample before any bits count as spare, or one if that's all the frame has or the second doesn't help. A direct track has at most 16.
+- A tie for spare bits goes to the earlier track. Bits that a frame can't use pass to the next frames in its half second. The file isn't padded, so it may be under the rate.
+- A delay is under 16 ms and never negative. A gain is under 1, and is negative for a microphone of opposite polarity.
+- A copy refers to whichever of its frame's first eight direct tracks explains it best, which needn't be the leader.
+- A track is named after its file, with the channel's number if the file has several. A name keeps 100 bytes, and spaces and ASCII punctuation other than `-` and `.` become `_`.
+- encode replaces only an empty file or another .huddle file. decode replaces nothing, but accepts a file that already has the right bytes.
+- A damaged .huddle file exports nothing, not even its undamaged part.
+- decode puts timeline.csv in place last. If it's killed, it may leave a `huddle-unfinished` folder or some of the tracks, and running it again finishes the job.
