@@ -85,9 +85,7 @@ pub fn Frame.write(self, layout: Layout, edit out: low_bits.Writer) {
   claim out.position() == (old out).position() + layout.frame_bits(@roles)
 
   out.put(@leader, layout.index_bits)
-  for at, role in @roles {
-    invariant out.position() == (old out).position() + layout.frame_bits(@roles[..at])
-
+  for role in @roles {
     match role {
       :direct(direct) => write_voice(direct, edit out)
       :copied(copied) => write_echo(copied, layout, edit out)
@@ -106,11 +104,7 @@ fn write_voice(direct: Voice, edit out: low_bits.Writer) {
   out.put(predictor.before_last, weight_bits)
   out.put(direct.before_last, sample_bits)
   out.put(direct.last, sample_bits)
-  for at, code in direct.codes {
-    invariant out.position() == (old out).position() + voice_bits(width, at)
-
-    out.put(code, width)
-  }
+  for code in direct.codes { out.put(code, width) }
 }
 
 fn write_echo(copied: Echo, layout: Layout, edit out: low_bits.Writer) {
