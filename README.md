@@ -31,13 +31,13 @@ The format is described at the top of src/container.stet and src/frame.stet.
 
 ## What's proved
 
-- In every frame that's written or read, the leader is coded directly, and so is the source of every copy.
+- In every frame that the encoder makes or the decoder accepts, the leader is coded directly, and so is the source of every copy. That a frame's bits read back the same is only tested.
 - No block of frames takes more than its share of bytes. Those shares and the header's and checksums' bytes, as counted, fit the rate. That the finished file does is tested, and that no step overdraws the spare bits is checked at run time.
 - Of the tracks whose next step can be paid for, the one with the most unexplained sound is picked, and none is picked only if none can be paid for. Measuring that sound and pricing the steps are only tested, the latter against a plain model.
 - The frames cover each track from its first sample to its last, and each decoded block gives a track exactly as many samples as it has there. Joining the blocks into a WAV file is only tested.
 - The leader that's picked has at least a third of the energy of the loudest microphone. Measuring the energy is only tested.
 - A gain never makes a sample louder, so a copy can't clip.
-- No bytes can crash the parsing of a .huddle file's header or of its frames. Playing forged frames and reading damaged WAV files are only tested.
+- No bytes can crash the parsing of a .huddle file's header or of its frames. Unwrapping them, playing forged frames and reading damaged WAV files are only tested.
 - decode moves no file into place until it has finished writing all of them, and encode saves only where its check of the existing file allows it.
 
 ## What's only tested
