@@ -28,6 +28,9 @@ pub data Allocated { frame: Frame, spare: Size }
 pub fn allocate(tracks: [Excerpt], leader: Size, layout: Layout, bits: Size) -> Allocated {
   require leader < tracks.size <= meeting.max_tracks
   require bits >= layout.fewest_bits(tracks.size, tracks[leader].size)
+  proved require tracks.size <= 1 << layout.index_bits
+  proved require every track in tracks { track.reach == layout.reach }
+  claim result.frame.layout == layout
   claim layout.frame_bits(result.frame.roles) + result.spare == bits
   claim result.frame.leader == leader and result.frame.roles.size == tracks.size
 
@@ -38,6 +41,9 @@ pub fn allocate(tracks: [Excerpt], leader: Size, layout: Layout, bits: Size) -> 
   loop {
     invariant covers(choices, tracks) and is_anchored(leader, choices)
     invariant layout.index_bits + choices.sum(choice => choice.bits(layout)) + spare == bits
+    invariant every choice in choices {
+      if choice is :copied(copied) { copied.delay < layout.reach }
+    }
 
     bids = List.filled_by(tracks.size, i => seats[i].bid(choices[i], tracks[i].size, layout))
     (winner, bid) = neediest(bids, spare) else break
@@ -55,7 +61,7 @@ pub fn allocate(tracks: [Excerpt], leader: Size, layout: Layout, bits: Size) -> 
     }
   }
 
-  Allocated { frame: Frame(leader, coded(choices, seats, tracks, layout)), spare }
+  Allocated { frame: Frame(layout, leader, coded(choices, seats, tracks, layout)), spare }
 }
 
 spec fn is_anchored(leader: Size, choices: [Choice]) -> Bool {

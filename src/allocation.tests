@@ -123,6 +123,6 @@ test "it matches a plain model, and writes the bits that it counted" (
     == model_widths(excerpts(microphones), leader, fewest + spare)
 
   var out = low_bits.Writer()
-  allocated.frame.write(layout, edit out)
+  allocated.frame.write(edit out)
   expect 8 * out.out.size + out.pending + allocated.spare == fewest + spare
 }

@@ -83,7 +83,7 @@ fn Batch.encode_block(
     }
 
     allocated = allocation.allocate(excerpts, leaders[offset], layout, spare + 8 * frame_bytes)
-    allocated.frame.write(layout, edit out)
+    allocated.frame.write(edit out)
     spare = allocated.spare
   }
 

@@ -15,13 +15,14 @@ const rough_delays = 256
 pub type Excerpt {
   // The frame starts at `reach`, after the samples that a copy may look back on.
   samples: [i16],
-  reach: FrameSize,
+  pub readonly reach: FrameSize,
 
   // How many of the frame's samples the track really has. The others are zeros.
   pub readonly size: FrameSize,
   exact: Signal,
   rough: Signal?,
 }
+  claim ladder.lead_in <= @reach and @exact.reach == @reach
 
 // Samples in the form that the search needs. `energies[i]` is the energy of the first i values, and
 // the values end with a row of zeros, so that the last row of delays can overhang.
@@ -34,7 +35,7 @@ pub data Fit { echo: Echo, unexplained: Energy }
 
 pub fn Excerpt.new(samples: [i16], reach: FrameSize, size: FrameSize) -> Excerpt {
   require ladder.lead_in <= reach, reach + size <= samples.size
-  claim result.size == size
+  claim result.size == size and result.reach == reach
 
   stride = reach / rough_delays
   exact = Signal(to_floats(samples), reach, size)
@@ -51,7 +52,8 @@ pub fn Excerpt.with_lead_in(self) -> [F32] {
 
 // Finds the best copy of this frame from the source, which is the track with that index.
 pub fn Excerpt.fit(self, source: Excerpt, index: TrackIndex) -> Fit {
-  claim result.echo.source == index
+  require source.reach == @reach
+  claim result.echo.source == index and result.echo.delay < @reach
 
   found = @search(source)
   echo = Echo { source: index, delay: found.delay, gain: to_gain(found.gain) }
@@ -60,6 +62,9 @@ pub fn Excerpt.fit(self, source: Excerpt, index: TrackIndex) -> Fit {
 }
 
 fn Excerpt.search(self, source: Excerpt) -> Match {
+  require source.reach == @reach
+  claim result.delay < @reach
+
   if @rough is some(rough) and source.rough is some(rough_source) {
     stride = @reach / rough_delays
     near = rough.search_all(rough_source).delay * stride
@@ -118,6 +123,8 @@ fn Signal.thinned(self, stride: Size) -> Signal {
 fn Signal.delayed(self, delay: Size, size: Size) -> [F32] { @values[@reach - delay..][..size] }
 
 simd fn Signal.search_all(self, source: Signal) -> Match {
+  claim result.delay < max(source.reach, 1)
+
   target = @delayed(0, @size)
   var best = Match {}
 
@@ -134,6 +141,8 @@ simd fn Signal.search_all(self, source: Signal) -> Match {
 }
 
 simd fn Signal.search_between(self, source: Signal, low: Size, high: Size) -> Match {
+  claim result.delay < max(high, 1)
+
   var best = Match {}
   for delay in low..high {
     best.consider(source, delay, @size, math.dot(@delayed(0, @size), source.delayed(delay, @size)))

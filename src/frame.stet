@@ -20,8 +20,13 @@ const gain_bits = 9
 
 pub type Role = direct(Voice) | copied(Echo)
 
-pub type Frame { pub readonly leader: Size, pub readonly roles: List<Role> }
+pub type Frame {
+  pub readonly layout: Layout,
+  pub readonly leader: Size,
+  pub readonly roles: List<Role>,
+}
   claim is_anchored(@leader, @roles)
+  claim @layout.has_room_for(@roles)
 
 // The leader is coded directly, and so is the source of every copy.
 pub spec fn is_anchored(leader: Size, roles: [Role]) -> Bool {
@@ -40,9 +45,13 @@ pub table BadFrame  | message: Str {
 
 // The fields whose sizes depend on the meeting.
 pub data Layout { index_bits: FieldSize, delay_bits: FieldSize, reach: FrameSize }
+  where reach <= 1 << delay_bits
+
 type FieldSize = Int where 0 <= it <= 16
 
 pub fn Layout.new(meeting: Meeting) -> Layout {
+  claim meeting.tracks.size <= 1 << result.index_bits and result.reach == meeting.reach()
+
   reach = meeting.reach()
   Layout {
     index_bits: u16(meeting.tracks.size - 1).bit_width(),
@@ -75,20 +84,27 @@ pub spec fn Layout.frame_bits(self, roles: [Role]) -> Int {
   @index_bits + roles.sum(role => @role_bits(role))
 }
 
-pub fn Frame.new(leader: Size, take roles: List<Role>) -> Frame {
-  proved require is_anchored(leader, roles)
-
-  Frame { leader, roles }
+// Every track's index fits its field, and so does every delay, since it's in reach.
+pub spec fn Layout.has_room_for(self, roles: [Role]) -> Bool {
+  roles.size <= 1 << @index_bits and every role in roles {
+    if role is :copied(copied) { copied.delay < @reach }
+  }
 }
 
-pub fn Frame.write(self, layout: Layout, edit out: low_bits.Writer) {
-  claim out.position() == (old out).position() + layout.frame_bits(@roles)
+pub fn Frame.new(layout: Layout, leader: Size, take roles: List<Role>) -> Frame {
+  proved require is_anchored(leader, roles), layout.has_room_for(roles)
 
-  out.put(@leader, layout.index_bits)
+  Frame { layout, leader, roles }
+}
+
+pub fn Frame.write(self, edit out: low_bits.Writer) {
+  claim out.position() == (old out).position() + @layout.frame_bits(@roles)
+
+  out.put(@leader, @layout.index_bits)
   for role in @roles {
     match role {
       :direct(direct) => write_voice(direct, edit out)
-      :copied(copied) => write_echo(copied, layout, edit out)
+      :copied(copied) => write_echo(copied, @layout, edit out)
     }
   }
 }
@@ -118,6 +134,7 @@ fn write_echo(copied: Echo, layout: Layout, edit out: low_bits.Writer) {
 
 // `sizes` says how many samples each track has in this frame.
 pub fn read(edit bits: low_bits.Reader, layout: Layout, sizes: [FrameSize]) -> Frame {
+  proved require sizes.size <= 1 << layout.index_bits
   claim never panics
 
   leader = bits.unsigned(layout.index_bits)
@@ -137,7 +154,7 @@ pub fn read(edit bits: low_bits.Reader, layout: Layout, sizes: [FrameSize]) -> F
     fail BadFrame.source_not_direct
   }
 
-  Frame(leader, roles)
+  Frame(layout, leader, roles)
 }
 
 fn read_voice(edit bits: low_bits.Reader, size: FrameSize) -> Voice {

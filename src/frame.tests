@@ -40,9 +40,10 @@ test "the bits, worked by hand" {
 test "a frame reads back, at any tuning" (tuning: Tuning, last: i16, gain: Gain) {
   extreme = 1 << (tuning.width - 1)
   direct = Voice { tuning, before_last: 5, last, codes: [i16(-extreme), i16(extreme - 1)] }
-  frame = Frame(2, [:copied(Echo { source: 1, delay: 7, gain }), :direct(direct), speaker()])
+  frame =
+    Frame(three_seats, 2, [:copied(Echo { source: 1, delay: 7, gain }), :direct(direct), speaker()])
   var out = low_bits.Writer()
-  frame.write(three_seats, edit out)
+  frame.write(edit out)
   expect parsed(out.finish()) == frame
 }
 

@@ -30,6 +30,11 @@ pub data Tuning { width: Width, scale: Scale, predictor: Predictor }
 
 // It holds the two samples before its frame, so it doesn't depend on how that frame was coded.
 pub data Voice { tuning: Tuning, before_last: i16, last: i16, codes: Codes }
+  where every code in codes { fits_width(code, tuning.width) }
+
+inline fn fits_width(code: i16, width: Width) -> Bool {
+  -(1 << (width - 1)) <= code < 1 << (width - 1)
+}
 
 // The curve from codes to differences. A code's level is the code plus a half, so that levels lie
 // evenly on both sides of 0, and its difference is level * (slope + bend * |level|).
