@@ -5,6 +5,7 @@ import ./allocation
 import ./budget { Rate }
 import ./container { Chain, Span, block_frames }
 import ./excerpt { Excerpt }
+import ./field
 import ./frame { Layout }
 import ./leader { Follower }
 import ./meeting { Meeting }
@@ -87,5 +88,5 @@ fn Batch.encode_block(
     spare = allocated.spare
   }
 
-  out.finish()
+  field.finish(out)
 }

@@ -9,6 +9,7 @@
 // An index has just enough bits for the meeting's tracks, and a delay for its reach.
 import cursor/low_bits
 import ./echo { Echo, Gain }
+import ./field { binary, comes_next, signed_binary, was_read, written }
 import ./meeting { FrameSize, Meeting, TrackIndex }
 import ./voice { Predictor, Tuning, Voice, Width }
 
@@ -87,8 +88,12 @@ pub spec fn Layout.frame_bits(self, roles: [Role]) -> Int {
 // Every track's index fits its field, and so does every delay, since it's in reach.
 pub spec fn Layout.has_room_for(self, roles: [Role]) -> Bool {
   roles.size <= 1 << @index_bits and every role in roles {
-    if role is :copied(copied) { copied.delay < @reach }
+    if role is :copied(copied) { @has_room_for_echo(copied) }
   }
+}
+
+spec fn Layout.has_room_for_echo(self, copied: Echo) -> Bool {
+  copied.source < 1 << @index_bits and copied.delay < @reach
 }
 
 pub fn Frame.new(layout: Layout, leader: Size, take roles: List<Role>) -> Frame {
@@ -97,54 +102,128 @@ pub fn Frame.new(layout: Layout, leader: Size, take roles: List<Role>) -> Frame 
   Frame { layout, leader, roles }
 }
 
+// There's a role for each track, and a direct one has a code for each of the track's samples.
+pub spec fn Frame.has_sizes(self, sizes: [FrameSize]) -> Bool {
+  @roles.size == sizes.size and every track, role in @roles {
+    if role is :direct(direct) { direct.codes.size == sizes[track] }
+  }
+}
+
+// The frame's bits, as they're described at the top of this file.
+pub spec fn Frame.encoding(self) -> [Int] {
+  binary(@leader, @layout.index_bits) + @roles.flat_map(role => role_encoding(role, @layout))
+}
+
+spec fn role_encoding(role: Role, layout: Layout) -> [Int] {
+  match role {
+    :direct(direct) => binary(1, 1) + voice_encoding(direct)
+    :copied(copied) => binary(0, 1) + echo_encoding(copied, layout)
+  }
+}
+
+spec fn voice_encoding(direct: Voice) -> [Int] {
+  tuning_encoding(direct.tuning)
+    + signed_binary(direct.before_last, sample_bits)
+    + signed_binary(direct.last, sample_bits)
+    + codes_encoding(direct.codes, direct.tuning.width)
+}
+
+spec fn tuning_encoding(tuning: Tuning) -> [Int] {
+  binary(tuning.width - 1, width_bits)
+    + binary(tuning.scale, scale_bits)
+    + signed_binary(tuning.predictor.last, weight_bits)
+    + signed_binary(tuning.predictor.before_last, weight_bits)
+}
+
+spec fn codes_encoding(codes: [i16], width: Width) -> [Int] {
+  codes.flat_map(code => signed_binary(code, width))
+}
+
+spec fn echo_encoding(copied: Echo, layout: Layout) -> [Int] {
+  binary(copied.source, layout.index_bits)
+    + binary(copied.delay, layout.delay_bits)
+    + signed_binary(copied.gain, gain_bits)
+}
+
 pub fn Frame.write(self, edit out: low_bits.Writer) {
+  claim written(out) == written(old out) + @encoding()
   claim out.position() == (old out).position() + @layout.frame_bits(@roles)
 
-  out.put(@leader, @layout.index_bits)
-  for role in @roles {
-    match role {
-      :direct(direct) => write_voice(direct, edit out)
-      :copied(copied) => write_echo(copied, @layout, edit out)
-    }
+  field.put_unsigned(edit out, @leader, @layout.index_bits)
+  for role in @roles { write_role(role, @layout, edit out) }
+}
+
+fn write_role(role: Role, layout: Layout, edit out: low_bits.Writer) {
+  proved require if role is :copied(copied) { layout.has_room_for_echo(copied) }
+  claim written(out) == written(old out) + role_encoding(role, layout)
+  claim out.position() == (old out).position() + layout.role_bits(role)
+
+  field.put_unsigned(edit out, Int(role is :direct(_)), 1)
+  match role {
+    :direct(direct) => write_voice(direct, edit out)
+    :copied(copied) => write_echo(copied, layout, edit out)
   }
 }
 
 fn write_voice(direct: Voice, edit out: low_bits.Writer) {
-  claim out.position() == (old out).position() + voice_bits(direct.tuning.width, direct.codes.size)
+  claim written(out) == written(old out) + voice_encoding(direct)
+  claim 1 + out.position() - (old out).position()
+    == voice_bits(direct.tuning.width, direct.codes.size)
 
-  Tuning { width, scale, predictor } = direct.tuning
-  out.put(1, 1)
-  out.put(width - 1, width_bits)
-  out.put(scale, scale_bits)
-  out.put(predictor.last, weight_bits)
-  out.put(predictor.before_last, weight_bits)
-  out.put(direct.before_last, sample_bits)
-  out.put(direct.last, sample_bits)
-  for code in direct.codes { out.put(code, width) }
+  write_tuning(direct.tuning, edit out)
+  field.put_signed(edit out, direct.before_last, sample_bits)
+  field.put_signed(edit out, direct.last, sample_bits)
+  for code in direct.codes { field.put_signed(edit out, code, direct.tuning.width) }
+}
+
+fn write_tuning(tuning: Tuning, edit out: low_bits.Writer) {
+  claim written(out) == written(old out) + tuning_encoding(tuning)
+
+  field.put_unsigned(edit out, tuning.width - 1, width_bits)
+  field.put_unsigned(edit out, tuning.scale, scale_bits)
+  field.put_signed(edit out, tuning.predictor.last, weight_bits)
+  field.put_signed(edit out, tuning.predictor.before_last, weight_bits)
 }
 
 fn write_echo(copied: Echo, layout: Layout, edit out: low_bits.Writer) {
-  claim out.position() == (old out).position() + layout.echo_bits()
+  proved require layout.has_room_for_echo(copied)
+  claim written(out) == written(old out) + echo_encoding(copied, layout)
 
-  out.put(0, 1)
-  out.put(copied.source, layout.index_bits)
-  out.put(copied.delay, layout.delay_bits)
-  out.put(copied.gain, gain_bits)
+  field.put_unsigned(edit out, copied.source, layout.index_bits)
+  field.put_unsigned(edit out, copied.delay, layout.delay_bits)
+  field.put_signed(edit out, copied.gain, gain_bits)
 }
 
 // `sizes` says how many samples each track has in this frame.
 pub fn read(edit bits: low_bits.Reader, layout: Layout, sizes: [FrameSize]) -> Frame {
   proved require sizes.size <= 1 << layout.index_bits
   claim never panics
+  claim if succeeds { result.layout == layout and result.has_sizes(sizes) }
 
-  leader = bits.unsigned(layout.index_bits)
-  var roles = List<Role>()
-  for size in sizes {
-    if bits.unsigned(1) == 1 {
-      roles.push(:direct(read_voice(edit bits, size)))
-    } else {
-      roles.push(:copied(read_echo(edit bits, layout)))
+  // Any frame that was written reads back the same.
+  claim every sent: Frame {
+    if sent.layout == layout and sent.has_sizes(sizes) and comes_next(sent.encoding(), old bits) {
+      succeeds and result == sent and was_read(sent.encoding(), old bits, bits)
     }
+  }
+
+  leader = field.unsigned(edit bits, layout.index_bits)
+  var roles = List<Role>()
+  for track, size in sizes {
+    invariant every sent: Frame {
+      if sent.layout == layout and sent.has_sizes(sizes) and comes_next(sent.encoding(), old bits) {
+        leader == sent.leader
+          and roles == sent.roles[..track]
+          and was_read(
+            binary(leader, layout.index_bits)
+              + sent.roles[..track].flat_map(role => role_encoding(role, layout)),
+            old bits,
+            bits,
+          )
+      }
+    }
+
+    roles.push(read_role(edit bits, layout, size))
   }
 
   if roles.get(leader) is not some(:direct(_)) { fail BadFrame.leader_not_direct }
@@ -157,21 +236,99 @@ pub fn read(edit bits: low_bits.Reader, layout: Layout, sizes: [FrameSize]) -> F
   Frame(layout, leader, roles)
 }
 
+fn read_role(edit bits: low_bits.Reader, layout: Layout, size: FrameSize) -> Role {
+  claim if succeeds { suits(result, layout, size) }
+  claim every sent: Role {
+    if suits(sent, layout, size) and comes_next(role_encoding(sent, layout), old bits) {
+      succeeds and result == sent and was_read(role_encoding(sent, layout), old bits, bits)
+    }
+  }
+
+  if field.unsigned(edit bits, 1) == 1 {
+    :direct(read_voice(edit bits, size))
+  } else {
+    :copied(read_echo(edit bits, layout))
+  }
+}
+
+spec fn suits(role: Role, layout: Layout, size: FrameSize) -> Bool {
+  match role {
+    :direct(direct) => direct.codes.size == size
+    :copied(copied) => layout.has_room_for_echo(copied)
+  }
+}
+
 fn read_voice(edit bits: low_bits.Reader, size: FrameSize) -> Voice {
-  width = bits.unsigned(width_bits) + 1
-  scale = bits.unsigned(scale_bits)
-  predictor = Predictor { last: bits.signed(weight_bits), before_last: bits.signed(weight_bits) }
-  before_last = i16(bits.signed(sample_bits))
-  last = i16(bits.signed(sample_bits))
+  claim if succeeds { result.codes.size == size }
+  claim every sent: Voice {
+    if sent.codes.size == size and comes_next(voice_encoding(sent), old bits) {
+      succeeds and result == sent and was_read(voice_encoding(sent), old bits, bits)
+    }
+  }
+
+  tuning = read_tuning(edit bits)
+  before_last = i16(field.signed(edit bits, sample_bits))
+  last = i16(field.signed(edit bits, sample_bits))
+  Voice { tuning, before_last, last, codes: read_codes(edit bits, tuning.width, size) }
+}
+
+fn read_tuning(edit bits: low_bits.Reader) -> Tuning {
+  claim every sent: Tuning {
+    if comes_next(tuning_encoding(sent), old bits) {
+      succeeds and result == sent and was_read(tuning_encoding(sent), old bits, bits)
+    }
+  }
+
+  width = field.unsigned(edit bits, width_bits) + 1
+  scale = field.unsigned(edit bits, scale_bits)
+  last = field.signed(edit bits, weight_bits)
+  before_last = field.signed(edit bits, weight_bits)
+  Tuning { width, scale, predictor: Predictor { last, before_last } }
+}
+
+fn read_codes(edit bits: low_bits.Reader, width: Width, size: FrameSize) -> List<i16> {
+  claim if succeeds { result.size == size and all_fit(result, width) }
+
+  claim every sent: List<i16> {
+    if sent.size == size
+        and all_fit(sent, width)
+        and comes_next(codes_encoding(sent, width), old bits) {
+      succeeds and result == sent and was_read(codes_encoding(sent, width), old bits, bits)
+    }
+  }
+
   var codes = List.filled(size, i16(0))
-  for edit code in codes { code = i16(bits.signed(width)) }
-  Voice { tuning: Tuning { width, scale, predictor }, before_last, last, codes }
+  for i in 0..size {
+    invariant every sent: List<i16> {
+      if sent.size == size
+          and all_fit(sent, width)
+          and comes_next(codes_encoding(sent, width), old bits) {
+        codes[..i] == sent[..i] and was_read(codes_encoding(sent[..i], width), old bits, bits)
+      }
+    }
+
+    codes[i] = i16(field.signed(edit bits, width))
+  }
+
+  codes
+}
+
+spec fn all_fit(codes: [i16], width: Width) -> Bool {
+  every code in codes { voice.fits_width(code, width) }
 }
 
 fn read_echo(edit bits: low_bits.Reader, layout: Layout) -> Echo {
-  source = TrackIndex.of(bits.unsigned(layout.index_bits)) else fail BadFrame.source_not_direct
-  delay = bits.unsigned(layout.delay_bits)
+  claim if succeeds { layout.has_room_for_echo(result) }
+  claim every sent: Echo {
+    if layout.has_room_for_echo(sent) and comes_next(echo_encoding(sent, layout), old bits) {
+      succeeds and result == sent and was_read(echo_encoding(sent, layout), old bits, bits)
+    }
+  }
+
+  source =
+    TrackIndex.of(field.unsigned(edit bits, layout.index_bits)) else fail BadFrame.source_not_direct
+  delay = field.unsigned(edit bits, layout.delay_bits)
   if delay >= layout.reach { fail BadFrame.impossible_copy }
-  gain = Gain.of(bits.signed(gain_bits)) else fail BadFrame.impossible_copy
+  gain = Gain.of(field.signed(edit bits, gain_bits)) else fail BadFrame.impossible_copy
   Echo { source, delay, gain }
 }

@@ -16,12 +16,7 @@ fn copy_of(source: TrackIndex, delay: FrameSize = 199) -> Role {
 fn forged(leader: Size, roles: [Role]) -> List<u8> {
   var out = low_bits.Writer()
   out.put(leader, three_seats.index_bits)
-  for role in roles {
-    match role {
-      :direct(direct) => write_voice(direct, edit out)
-      :copied(copied) => write_echo(copied, three_seats, edit out)
-    }
-  }
+  for role in roles { write_role(role, three_seats, edit out) }
 
   out.finish()
 }

@@ -32,7 +32,7 @@ pub data Tuning { width: Width, scale: Scale, predictor: Predictor }
 pub data Voice { tuning: Tuning, before_last: i16, last: i16, codes: Codes }
   where every code in codes { fits_width(code, tuning.width) }
 
-inline fn fits_width(code: i16, width: Width) -> Bool {
+pub inline fn fits_width(code: i16, width: Width) -> Bool {
   -(1 << (width - 1)) <= code < 1 << (width - 1)
 }
 
