@@ -32,7 +32,7 @@ pub fn allocate(tracks: [Excerpt], leader: Size, layout: Layout, bits: Size) -> 
   proved require every track in tracks { track.reach == layout.reach }
   claim result.frame.layout == layout
   claim layout.frame_bits(result.frame.roles) + result.spare == bits
-  claim result.frame.leader == leader and result.frame.roles.size == tracks.size
+  claim result.frame.leader == leader and result.frame.has_sizes(tracks.map(track => track.size))
 
   has_second_bit =
     bits >= layout.fewest_bits(tracks.size, tracks[leader].size) + tracks[leader].size
@@ -191,7 +191,7 @@ fn coded(choices: [Choice], seats: [Seat], tracks: [Excerpt], layout: Layout) ->
   claim result.sum(role => layout.role_bits(role)) == choices.sum(choice => choice.bits(layout))
   claim result.size == choices.size and every i, role in result {
     match role {
-      :direct(_) => choices[i] is :direct(_, _)
+      :direct(direct) => choices[i] == :direct(direct.tuning.width, direct.codes.size)
       :copied(copied) => choices[i] == :copied(copied)
     }
   }

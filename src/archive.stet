@@ -3,8 +3,9 @@ import error
 import io
 import system
 import tasks
+import ./block { Block }
 import ./container { BadFile }
-import ./decoder { Block, Decoder }
+import ./decoder { Decoder }
 import ./frame { BadFrame }
 import ./meeting { Meeting }
 

@@ -1,12 +1,11 @@
 // Reads a .huddle file back, a block at a time, and plays its frames.
 import cursor
-import cursor/low_bits
+import ./block { Block }
 import ./container { BadFile, Chain, Span, block_frames }
-import ./frame { Frame, Layout }
+import ./frame { Frame }
 import ./meeting { Length, Meeting }
 
 pub type Decoder { pub readonly meeting: Meeting, chain: Chain, frames_read: Length = 0 }
-pub data Block { span: Span, frames: List<Frame> }
 
 // `next(n)` returns the file's next n bytes, or fewer at its end.
 pub fn open<E>(next: fn(Size) -> List<u8> fails E) -> Decoder {
@@ -26,20 +25,7 @@ pub fn Decoder.next_block<E>(edit self, next: fn(Size) -> List<u8> fails E) -> B
   span = Span { first: @frames_read, end: min(@frames_read + block_frames, frame_count) }
   @frames_read = span.end
   body = @chain.read(next)
-  parse_block(body, @meeting, span) catch cursor.Error(_) { fail BadFile.bad_block }
-}
-
-fn parse_block(body: [u8], meeting: Meeting, span: Span) -> Block {
-  claim never panics
-
-  layout = Layout(meeting)
-  var bits = low_bits.reader(body), frames = List<Frame>()
-  for number in span.first..span.end {
-    frames.push(frame.read(edit bits, layout, meeting.sizes_in(number)))
-  }
-
-  if bits.remaining() >= 8 { fail BadFile.bad_block }
-  Block { span, frames }
+  block.parse(body, @meeting, span) catch cursor.Error(_) { fail BadFile.bad_block }
 }
 
 // Turns blocks into samples. Each track's tape holds the end of the block before, which a delayed

@@ -1,14 +1,13 @@
 // Compresses a meeting, a batch of blocks at a time, so that memory doesn't grow with its length.
 import parallel
-import cursor/low_bits
 import ./allocation
+import ./block { Block, bits_in }
 import ./budget { Rate }
 import ./container { Chain, Span, block_frames }
 import ./excerpt { Excerpt }
-import ./field
-import ./frame { Layout }
+import ./frame { Frame, Layout }
 import ./leader { Follower }
-import ./meeting { Meeting }
+import ./meeting { Length, Meeting }
 
 // A batch has at least this many blocks, to keep a few cores busy.
 const min_batch_blocks = 4
@@ -39,7 +38,7 @@ pub fn encode<E>(
 
     leaders = batch.leaders(meeting, edit follower)
     bodies = parallel.map(span.split(block_frames), block => {
-      batch.encode_block(meeting, block, leaders, frame_bytes)
+      batch.encode_block(meeting, block, leaders, frame_bytes).to_bytes()
     })
 
     for body in bodies { add(chain.wrap(body)) }
@@ -62,31 +61,44 @@ fn Batch.leaders(self, meeting: Meeting, edit follower: Follower) -> List<Size> 
 fn Batch.encode_block(
   self,
   meeting: Meeting,
-  block: Span,
+  span: Span,
   leaders: [Size],
   frame_bytes: Size,
-) -> List<u8> {
+) -> Block {
+  claim result.span == span and result.is_part_of(meeting)
+
   // A block never takes more than its frames' share.
-  claim result.size <= (block.end - block.first) * frame_bytes
+  claim bits_in(result.frames) <= 8 * (span.end - span.first) * frame_bytes
 
   layout = Layout(meeting)
-  size = meeting.frame_size()
-  var out = low_bits.Writer(), spare: Size = 0
-  for number in block.first..block.end {
-    invariant out.position() + spare == 8 * (number - block.first) * frame_bytes
-
-    offset = number - @span.first
-    var excerpts = List<Excerpt>()
-    for track, heard in meeting.sizes_in(number) {
-      excerpts.push(
-        Excerpt(@tracks[track][offset * size..][..layout.reach + size], layout.reach, heard)
-      )
+  var frames = List<Frame>(), spare: Size = 0
+  for number in span.first..span.end {
+    invariant bits_in(frames) + spare == 8 * (number - span.first) * frame_bytes
+    invariant frames.size == number - span.first and every offset, frame in frames {
+      frame.layout == layout and frame.has_sizes(meeting.sizes_in(span.first + offset))
     }
 
-    allocated = allocation.allocate(excerpts, leaders[offset], layout, spare + 8 * frame_bytes)
-    allocated.frame.write(edit out)
+    leader = leaders[number - @span.first]
+    allocated =
+      allocation.allocate(@excerpts(meeting, number), leader, layout, spare + 8 * frame_bytes)
     spare = allocated.spare
+    frames.push(take allocated.frame)
   }
 
-  field.finish(out)
+  Block { span, frames }
+}
+
+// What each track has in the frame with this number.
+fn Batch.excerpts(self, meeting: Meeting, number: Length) -> List<Excerpt> {
+  claim result.map(track => track.size) == meeting.sizes_in(number)
+  claim every track in result { track.reach == meeting.reach() }
+
+  (reach, size) = (meeting.reach(), meeting.frame_size())
+  start = (number - @span.first) * size
+  var excerpts = List<Excerpt>()
+  for track, heard in meeting.sizes_in(number) {
+    excerpts.push(Excerpt(@tracks[track][start..][..reach + size], reach, heard))
+  }
+
+  excerpts
 }

@@ -83,6 +83,12 @@ pub fn finish(take out: Writer) -> List<u8> {
   out.finish()
 }
 
+pub inline fn reader(bytes: [u8]) -> Reader {
+  claim unread(result) == bits_of(bytes)
+
+  low_bits.reader(bytes)
+}
+
 pub inline fn unsigned(edit bits: Reader, size: Int) -> Int {
   require 0 <= size <= 16
   claim if succeeds { 0 <= result < 1 << size }

@@ -1,5 +1,5 @@
 // Shows where the bits went, as CSV with a row for each track in each frame.
-import ./decoder { Block }
+import ./block { Block }
 import ./echo
 import ./frame { Role }
 import ./meeting { Meeting }

@@ -1,4 +1,5 @@
 // Runs the encoder and the decoder on tracks in memory, for the other tests.
+import ./block { Block }
 import ./budget { Rate }
 import ./decoder
 import ./encoder
@@ -39,8 +40,8 @@ pub fn encoded(
   file
 }
 
-pub fn blocks_of(file: [u8]) -> (Meeting, List<decoder.Block>) {
-  var at: Size = 0, blocks = List<decoder.Block>()
+pub fn blocks_of(file: [u8]) -> (Meeting, List<Block>) {
+  var at: Size = 0, blocks = List<Block>()
   var opened = decoder.open(size => next_of(file, edit at, size))
   while opened.next_block(size => next_of(file, edit at, size)) is some(block) {
     blocks.push(block)
