@@ -13,7 +13,7 @@ import leb128
 import ./meeting { Length, Meeting, Name, SampleRate, Track, Tracks }
 
 pub const signature = "HUDDLE1\n"
-const chunk_overhead = 8
+pub const chunk_overhead = 8
 
 // A block in which every track has the widest codes is still smaller than this.
 const max_body_size = 1 << 27
@@ -38,16 +38,38 @@ pub fn whole(meeting: Meeting) -> Span { Span { first: 0, end: meeting.frame_cou
 // Cuts the span into parts of this many frames, and perhaps a shorter one at the end.
 pub fn Span.split(self, frames: Length) -> List<Span> {
   require frames > 0
+  claim result.size == (@end - @first).ceil_div(frames)
+  claim every i, part in result {
+    part.first == @first + i * frames and part.end == min(part.first + frames, @end)
+  }
 
   var parts = List<Span>()
   for first in @first..@end by frames { parts.push(Span { first, end: min(first + frames, @end) }) }
   parts
 }
 
+pub fn block_count(meeting: Meeting) -> Length { meeting.frame_count().ceil_div(block_frames) }
+
+// How many frames are in the file's first few blocks.
+pub spec fn frames_in(blocks: Int, meeting: Meeting) -> Int {
+  claim if blocks == 0 { result == 0 }
+  claim if blocks == block_count(meeting) { result == meeting.frame_count() }
+
+  min(blocks * block_frames, meeting.frame_count())
+}
+
+// Whether these are the frames of the block with this number. It starts where the last one ended.
+pub spec fn Span.is_block(self, number: Int, meeting: Meeting) -> Bool {
+  @first == frames_in(number, meeting) and @end == frames_in(number + 1, meeting)
+}
+
 // The number of bytes in the meeting's file that aren't frames.
 pub fn overhead(meeting: Meeting) -> Size {
-  chunks = 1 + meeting.frame_count().ceil_div(block_frames)
-  signature.size + header_of(meeting).size + chunks * chunk_overhead
+  header_bytes(meeting) + block_count(meeting) * chunk_overhead
+}
+
+pub fn header_bytes(meeting: Meeting) -> Size {
+  signature.size + header_of(meeting).size + chunk_overhead
 }
 
 // Writes or reads the chunks of one file, in order.
@@ -56,6 +78,8 @@ pub type Chain { checksum: u32 = 0 }
 pub fn Chain.new() -> Chain { Chain {} }
 
 pub fn Chain.wrap_header(edit self, meeting: Meeting) -> List<u8> {
+  claim result.size == header_bytes(meeting)
+
   concat([signature, @wrap(header_of(meeting))])
 }
 

@@ -15,6 +15,8 @@ const min_batch_blocks = 4
 // Each track's samples for a span of frames, after the samples that its first frame can reach.
 type Batch { span: Span, tracks: List<List<i16>> }
 
+data CodedBlock { span: Span, body: List<u8> }
+
 // `read(from, to)` returns those samples of each track, with zeros for any that are before its
 // start or after its end. The file's bytes are passed to `add`.
 pub fn encode<E>(
@@ -24,25 +26,66 @@ pub fn encode<E>(
   add: fn([u8]) fails E,
   batch_samples: Size = 1 << 23,
 ) {
+  // The blocks cover each of the meeting's frames once, and in order.
+  claim before add_block(coded, _, _) { coded.span.is_block(add_block.calls.size, meeting) }
+  claim if succeeds { add_block.calls.size == container.block_count(meeting) }
+
+  // All the bytes that are handed over fit the rate.
+  claim if succeeds { budget.fits(bytes_handed_over(), meeting, rate) }
+
   frame_bytes = budget.frame_bytes(meeting, rate)
   frame_size = meeting.frame_size()
   blocks = max(batch_samples / (meeting.tracks.size * block_frames * frame_size), min_batch_blocks)
 
   var chain = Chain(), follower = Follower()
-  add(chain.wrap_header(meeting))
-  for span in container.whole(meeting).split(blocks * block_frames) {
+  _ = hand_over(chain.wrap_header(meeting), add)
+  for batches, span in container.whole(meeting).split(blocks * block_frames) {
+    invariant add_block.calls.size == min(batches * blocks, container.block_count(meeting))
+    invariant is_on_budget(meeting, frame_bytes)
+
     batch = Batch {
       span,
       tracks: read(span.first * frame_size - meeting.reach(), span.end * frame_size),
     }
 
     leaders = batch.leaders(meeting, edit follower)
-    bodies = parallel.map(span.split(block_frames), block => {
-      batch.encode_block(meeting, block, leaders, frame_bytes).to_bytes()
+    coded = parallel.map(span.split(block_frames), part => {
+      block = batch.encode_block(meeting, part, leaders, frame_bytes)
+      CodedBlock { span: block.span, body: block.to_bytes() }
     })
 
-    for body in bodies { add(chain.wrap(body)) }
+    prove every i, block in coded {
+      block.span.is_block(batches * blocks + i, meeting)
+        and block.body.size <= (block.span.end - block.span.first) * frame_bytes
+    }
+
+    for done, block in coded {
+      invariant add_block.calls.size == batches * blocks + done
+      invariant is_on_budget(meeting, frame_bytes)
+
+      add_block(block, edit chain, add)
+    }
   }
+}
+
+fn add_block<E>(block: CodedBlock, edit chain: Chain, add: fn([u8]) fails E) {
+  _ = hand_over(chain.wrap(block.body), add)
+}
+
+// A claim can't see the calls of `add`, so all of them have to be made here, where they're counted.
+fn hand_over<E>(bytes: [u8], add: fn([u8]) fails E) -> Size {
+  add(bytes)
+  bytes.size
+}
+
+spec fn bytes_handed_over() -> Int { hand_over.calls.sum(call => call.result else 0) }
+
+spec fn is_on_budget(meeting: Meeting, frame_bytes: Size) -> Bool {
+  blocks = add_block.calls.size
+  bytes_handed_over()
+    <= container.header_bytes(meeting)
+      + blocks * container.chunk_overhead
+      + container.frames_in(blocks, meeting) * frame_bytes
 }
 
 // A leader depends on the frames before it, so leaders are chosen before the blocks go their ways.
