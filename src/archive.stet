@@ -9,9 +9,11 @@ import ./decoder { Decoder }
 import ./frame { BadFrame }
 import ./meeting { Meeting }
 
-pub type Archive { reader: io.Reader, decoder: Decoder }
+pub type Archive { reader: io.Reader, pub readonly decoder: Decoder }
 
 pub fn open(path: Path) -> Archive {
+  claim if succeeds { result.decoder.blocks_read == 0 }
+
   var reader = io.reader(path)
   opened = decoder.open(size => next_bytes(edit reader, size)) catch BadFile(problem) {
     fail refusal(reader, problem.message)
@@ -23,6 +25,9 @@ pub fn open(path: Path) -> Archive {
 pub fn Archive.meeting(self) -> Meeting { @decoder.meeting }
 
 pub fn Archive.next_block(edit self) -> Block? {
+  claim @meeting() == (old self).meeting()
+  claim if succeeds { decoder.is_next(result, old @decoder, @decoder) }
+
   @decoder.next_block(size => next_bytes(edit @reader, size)) catch e {
     match e {
       BadFile(problem) => fail refusal(@reader, problem.message)

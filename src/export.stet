@@ -2,8 +2,9 @@
 // staging folder, and only moved into place once the whole input has been checked.
 import io
 import ./archive { Archive }
+import ./container { frames_in }
 import ./decoder { Player }
-import ./meeting { Meeting }
+import ./meeting { Length, Meeting, SampleRate }
 import ./timeline { Timeline }
 import ./wav
 
@@ -12,6 +13,8 @@ const timeline_name = "timeline.csv"
 const compared_bytes = 1 << 20
 
 pub fn save(take archive: Archive, folder: Path) {
+  proved require archive.decoder.blocks_read == 0
+
   // Nothing appears in the folder until all of the input has been decoded.
   claim before io.rename_new(_, _, _) { write_files returned _ }
 
@@ -71,19 +74,60 @@ fn track_files(meeting: Meeting) -> List<Text> {
 }
 
 fn write_files(edit archive: Archive, folder: Path) {
+  proved require archive.decoder.blocks_read == 0
+  claim if succeeds { TrackFile.finish.calls.size == archive.meeting().tracks.size }
+
   meeting = archive.meeting()
-  var files = List<io.File>()
+  var files = List<TrackFile>()
   for i, name in track_files(meeting) {
-    files.push(io.create_new("{folder}/{name}", replacing: none))
-    files[i].add(wav.header(meeting.sample_rate, meeting.tracks[i].length))
+    files.push(TrackFile("{folder}/{name}", meeting.sample_rate, meeting.tracks[i].length))
   }
 
   var player = Player(meeting), timeline = Timeline()
   while archive.next_block() is some(block) {
-    for i, samples in player.play(block) { files[i].add(wav.to_bytes(samples)) }
+    invariant archive.meeting() == meeting and player.meeting == meeting
+    invariant files.size == meeting.tracks.size and every i, track in meeting.tracks {
+      files[i].missing
+        == track.length
+          - meeting.samples_before(track, frames_in(archive.decoder.blocks_read, meeting))
+    }
+
+    add_samples(player.play(block), edit files)
     for frame in block.frames { timeline.add_frame(frame.leader) }
   }
 
-  for file in files { file.sync() }
+  for file in files { file.finish() }
   io.save("{folder}/{timeline_name}", timeline.csv(meeting))
+}
+
+fn add_samples(tracks: [List<i16>], edit files: [TrackFile]) {
+  require tracks.size == files.size
+  claim if succeeds {
+    every i, file in files { file.missing == (old files)[i].missing - tracks[i].size }
+  }
+
+  for i, samples in tracks { files[i].add(samples) }
+}
+
+// A WAV file that's being written, and how many more samples its header promises.
+type TrackFile { file: io.File, missing: Int }
+
+fn TrackFile.new(path: Path, sample_rate: SampleRate, length: Length) -> TrackFile {
+  claim if succeeds { result.missing == length }
+
+  file = io.create_new(path, replacing: none)
+  file.add(wav.header(sample_rate, length))
+  TrackFile { file, missing: length }
+}
+
+fn TrackFile.add(edit self, samples: [i16]) {
+  @file.add(wav.to_bytes(samples))
+  @missing -= samples.size
+}
+
+fn TrackFile.finish(self) {
+  // Every track is exported at exactly its length.
+  proved require @missing == 0
+
+  @file.sync()
 }
