@@ -1,8 +1,7 @@
-// Reads a .huddle file back, a block at a time, and plays its frames.
+// Reads a .huddle file back, a block at a time.
 import cursor
 import ./block { Block }
 import ./container { BadFile, Chain, Span, block_count, block_frames }
-import ./frame { Frame }
 import ./meeting { Length, Meeting }
 
 pub type Decoder {
@@ -46,57 +45,5 @@ pub spec fn is_next(found: Block?, before: Decoder, after: Decoder) -> Bool {
       and block.is_part_of(before.meeting)
   } else {
     before.blocks_read == block_count(before.meeting)
-  }
-}
-
-// Turns blocks into samples. Each track's tape holds the end of the block before, which a delayed
-// copy looks back on, and then the current block.
-pub type Player { pub readonly meeting: Meeting, tapes: List<List<i16>> }
-
-pub fn Player.new(meeting: Meeting) -> Player {
-  tape = List.filled(meeting.reach() + block_frames * meeting.frame_size(), i16(0))
-  Player { meeting, tapes: List.filled(meeting.tracks.size, tape) }
-}
-
-// Takes the file's next block, and returns each track's samples in it.
-pub fn Player.play(edit self, block: Block) -> List<List<i16>> {
-  claim @meeting == old @meeting
-
-  // Each track gets exactly the samples that it has in the block's frames.
-  claim result.size == @meeting.tracks.size and every index, track in @meeting.tracks {
-    @meeting.samples_before(track, block.span.first) + result[index].size
-      == @meeting.samples_before(track, block.span.end)
-  }
-
-  reach = @meeting.reach()
-  for edit tape in @tapes {
-    tape.copy_items(tape.size - reach, 0, reach)
-    tape[reach..].fill(0)
-  }
-
-  for offset, frame in block.frames {
-    start = reach + offset * @meeting.frame_size()
-    play_frame(frame, @meeting.sizes_in(block.span.first + offset), start, edit @tapes)
-  }
-
-  List.filled_by(@meeting.tracks.size, index => {
-    track = @meeting.tracks[index]
-    size = @meeting.samples_before(track, block.span.end)
-      - @meeting.samples_before(track, block.span.first)
-    copy @tapes[index][reach..][..size]
-  })
-}
-
-// The direct tracks go first, since the copies are made from them.
-fn play_frame(frame: Frame, sizes: [meeting.FrameSize], start: Size, edit tapes: [List<i16>]) {
-  for track, role in frame.roles {
-    if role is :direct(voice) { voice.play(edit tapes[track][start..start + sizes[track]]) }
-  }
-
-  for track, role in frame.roles {
-    :copied(echo) = role else continue
-    tapes.edit_two(echo.source, track, (edit source, edit tape) => {
-      echo.play(source, start, edit tape[start..start + sizes[track]])
-    })
   }
 }

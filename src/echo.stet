@@ -18,6 +18,7 @@ pub inline fn quieter(sample: i16, gain: Gain) -> i16 {
 // Writes the copy for the frame that begins at `start` in its source's samples.
 pub simd fn Echo.play(self, source: [i16], start: Size, edit out: [i16]) {
   require @delay <= start, start + out.size <= source.size
+  claim every i, sample in out { sample == quieter(source[start + i - @delay], @gain) }
 
   delayed = source[start - @delay..][..out.size]
   for i in 0..out.size { out[i] = quieter(delayed[i], @gain) }

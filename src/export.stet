@@ -3,8 +3,8 @@
 import io
 import ./archive { Archive }
 import ./container { frames_in }
-import ./decoder { Player }
 import ./meeting { Length, Meeting, SampleRate }
+import ./player { Player }
 import ./timeline { Timeline }
 import ./wav
 
@@ -86,6 +86,7 @@ fn write_files(edit archive: Archive, folder: Path) {
   var player = Player(meeting), timeline = Timeline()
   while archive.next_block() is some(block) {
     invariant archive.meeting() == meeting and player.meeting == meeting
+    invariant player.blocks_played == archive.decoder.blocks_read
     invariant files.size == meeting.tracks.size and every i, track in meeting.tracks {
       files[i].missing
         == track.length

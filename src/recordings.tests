@@ -4,6 +4,7 @@ import ./budget { Rate }
 import ./decoder
 import ./encoder
 import ./meeting { Meeting, SampleRate, Track }
+import ./player { Player }
 
 pub fn meeting_of(tracks: [List<i16>], sample_rate: SampleRate) -> Meeting {
   Meeting {
@@ -52,7 +53,7 @@ pub fn blocks_of(file: [u8]) -> (Meeting, List<Block>) {
 
 pub fn decoded(file: [u8]) -> List<List<i16>> {
   (meeting, blocks) = blocks_of(file)
-  var player = decoder.Player(meeting), tracks = List.filled(meeting.tracks.size, List<i16>())
+  var player = Player(meeting), tracks = List.filled(meeting.tracks.size, List<i16>())
   for block in blocks {
     for i, samples in player.play(block) { tracks[i].extend(samples) }
   }

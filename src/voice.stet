@@ -59,14 +59,31 @@ pub inline fn to_sample(value: F32) -> F32 {
   if capped > -32768.0 { capped } else { -32768.0 }
 }
 
+// The frame's sample with this index.
+pub spec fn Voice.sample(self, index: Int) -> i16 {
+  i16(@value(index).to_int_clamped(-32768, 32767))
+}
+
+spec fn Voice.value(self, index: Int) -> F32 {
+  decreases index + 2
+
+  code = @codes.get(index) else return F32(if index == -1 { @last } else { @before_last })
+  guess = to_factor(@tuning.predictor.last) * @value(index - 1)
+    + to_factor(@tuning.predictor.before_last) * @value(index - 2)
+  to_sample(guess + @tuning.compander().expand(F32(code) + 0.5))
+}
+
 pub simd fn Voice.play(self, edit out: [i16]) {
   require out.size == @codes.size
+  claim every i, sample in out { sample == @sample(i) }
 
   compander = @tuning.compander()
   last_factor = to_factor(@tuning.predictor.last)
   before_last_factor = to_factor(@tuning.predictor.before_last)
   var last = F32(@last), before_last = F32(@before_last)
   for i, code in @codes {
+    invariant identical(last, @value(i - 1)) and identical(before_last, @value(i - 2))
+
     guess = last_factor * last + before_last_factor * before_last
     before_last = last
     last = to_sample(guess + compander.expand(F32(code) + 0.5))
