@@ -1,7 +1,7 @@
 // Turns blocks into samples. Each track's tape holds the end of the block before, which a delayed
 // copy looks back on, and then the current block.
 import ./block { Block }
-import ./container { block_frames }
+import ./container { Span, block_frames }
 import ./echo { quieter }
 import ./frame { Frame, Role }
 import ./meeting { FrameSize, Length, Meeting }
@@ -10,14 +10,47 @@ pub type Player {
   pub readonly meeting: Meeting,
   tapes: List<List<i16>>,
   pub readonly blocks_played: Length = 0,
+
+  // Each track's samples that `play` has returned so far.
+  pub readonly played: ProofOnly<List<List<i16>>>,
 }
-  claim @tapes.size == @meeting.tracks.size
+  claim @tapes.size == @played.size == @meeting.tracks.size
+  claim every index, tape in @tapes {
+    end = @blocks_played * block_size(@meeting)
+    @played[index].size == min(end, @meeting.tracks[index].length)
+      and tape.size == tape_size(@meeting)
+      and shows(tape, @played[index], end - tape.size)
+  }
+
+fn block_size(meeting: Meeting) -> Size { block_frames * meeting.frame_size() }
+
+fn tape_size(meeting: Meeting) -> Size { meeting.reach() + block_size(meeting) }
 
 // A track is silent before its start and after its end.
-pub spec fn sample_at(track: [i16], at: Int) -> i16 { track.get(at) else 0 }
+spec fn sample_at(track: [i16], at: Int) -> i16 { track.get(at) else 0 }
 
-// Whether the tracks have what the frame says that they do, from sample `start` on.
-pub spec fn is_played(frame: Frame, sizes: [FrameSize], start: Int, tracks: [List<i16>]) -> Bool {
+spec fn shows(tape: [i16], track: [i16], origin: Int) -> Bool {
+  every at, sample in tape { sample == sample_at(track, origin + at) }
+}
+
+// Whether the tracks have what the block's frames say that they do, from sample `start` on.
+spec fn is_played(block: Block, meeting: Meeting, start: Int, tracks: [List<i16>]) -> Bool {
+  every offset in 0..block.frames.size { has_frame_of(block, offset, meeting, start, tracks) }
+}
+
+spec fn has_frame_of(
+  block: Block,
+  offset: Int,
+  meeting: Meeting,
+  start: Int,
+  tracks: [List<i16>],
+) -> Bool {
+  number = Length.of(block.span.first + offset) else return false
+  frame = block.frames.get(offset) else return false
+  has_frame(frame, meeting.sizes_in(number), start + offset * meeting.frame_size(), tracks)
+}
+
+spec fn has_frame(frame: Frame, sizes: [FrameSize], start: Int, tracks: [List<i16>]) -> Bool {
   frame.roles.size == sizes.size == tracks.size and every track, role in frame.roles {
     has_role(tracks[track], role, start, start + sizes[track], tracks)
   }
@@ -33,8 +66,14 @@ spec fn has_role(track: [i16], role: Role, start: Int, end: Int, tracks: [List<i
 }
 
 pub fn Player.new(meeting: Meeting) -> Player {
-  tape = List.filled(meeting.reach() + block_frames * meeting.frame_size(), i16(0))
-  Player { meeting, tapes: List.filled(meeting.tracks.size, tape) }
+  claim result.meeting == meeting and result.blocks_played == 0
+
+  tape = List.filled(tape_size(meeting), i16(0))
+  Player {
+    meeting,
+    tapes: List.filled(meeting.tracks.size, tape),
+    played: proof_only(meeting.tracks.map(_ => List<i16>())),
+  }
 }
 
 // Takes the file's next block, and returns each track's samples in it.
@@ -48,30 +87,63 @@ pub fn Player.play(edit self, block: Block) -> List<List<i16>> {
       == @meeting.samples_before(track, block.span.end)
   }
 
+  claim every index, samples in result { @played[index] == (old @played)[index] + samples }
+
+  // Each frame is at the same place in every track, and a copy's sample is its source's from
+  // exactly `delay` before, even if that was in an earlier block.
+  claim is_played(block, @meeting, block.span.first * @meeting.frame_size(), @played)
+
   reach = @meeting.reach()
-  for edit tape in @tapes {
+  sizes = sizes_in(block.span, @meeting)
+  spec origin = @blocks_played * block_size(@meeting) - reach
+  wind_on(edit @tapes, reach)
+  prove every index, tape in @tapes { shows(tape, @played[index], origin) }
+  play_frames(block, @meeting, edit @tapes)
+  tracks = List.filled_by(sizes.size, index => copy @tapes[index][reach..][..sizes[index]])
+  @blocks_played += 1
+  @played = proof_only(range_list(0, tracks.size).map(index => @played[index] + tracks[index]))
+  prove every index, tape in @tapes { shows(tape, @played[index], origin) }
+  proof tapes_are_enough(block, @meeting, @tapes, @played, origin)
+  tracks
+}
+
+// How many samples each track has in these frames.
+fn sizes_in(span: Span, meeting: Meeting) -> List<Int> {
+  meeting.tracks.map(
+    track => meeting.samples_before(track, span.end) - meeting.samples_before(track, span.first)
+  )
+}
+
+// Moves the end of each tape to its start, and silences the rest.
+fn wind_on(edit tapes: [List<i16>], reach: Size) {
+  claim every index, tape in tapes {
+    tape.size == (old tapes)[index].size and shows(tape, (old tapes)[index], tape.size - reach)
+  }
+
+  for edit tape in tapes {
     tape.copy_items(tape.size - reach, 0, reach)
     tape[reach..].fill(0)
   }
+}
+
+fn play_frames(block: Block, meeting: Meeting, edit tapes: [List<i16>]) {
+  proved require block.is_part_of(meeting) and tapes.size == meeting.tracks.size
+  claim only_differ_in(sizes_in(block.span, meeting), meeting.reach(), old tapes, tapes)
+  claim is_played(block, meeting, meeting.reach(), tapes)
 
   for offset, frame in block.frames {
-    start = reach + offset * @meeting.frame_size()
-    play_frame(frame, @meeting.sizes_in(block.span.first + offset), start, edit @tapes)
-  }
+    invariant only_differ_in(sizes_in(block.span, meeting), meeting.reach(), old tapes, tapes)
+    invariant every done in 0..offset { has_frame_of(block, done, meeting, meeting.reach(), tapes) }
 
-  @blocks_played += 1
-  List.filled_by(@meeting.tracks.size, index => {
-    track = @meeting.tracks[index]
-    size = @meeting.samples_before(track, block.span.end)
-      - @meeting.samples_before(track, block.span.first)
-    copy @tapes[index][reach..][..size]
-  })
+    start = meeting.reach() + offset * meeting.frame_size()
+    play_frame(frame, meeting.sizes_in(block.span.first + offset), start, edit tapes)
+  }
 }
 
 // The direct tracks go first, since the copies are made from them.
 fn play_frame(frame: Frame, sizes: [FrameSize], start: Size, edit tapes: [List<i16>]) {
   proved require frame.roles.size == sizes.size == tapes.size
-  claim is_played(frame, sizes, start, tapes)
+  claim has_frame(frame, sizes, start, tapes)
   claim only_differ_in(sizes, start, old tapes, tapes)
 
   for track, role in frame.roles {
@@ -100,15 +172,39 @@ fn play_frame(frame: Frame, sizes: [FrameSize], start: Size, edit tapes: [List<i
   }
 }
 
-spec fn only_differ_in(
-  sizes: [FrameSize],
-  start: Int,
-  before: [List<i16>],
-  after: [List<i16>],
-) -> Bool {
+spec fn only_differ_in(sizes: [Int], start: Int, before: [List<i16>], after: [List<i16>]) -> Bool {
   sizes.size == before.size == after.size and every track, tape in after {
     tape.size == before[track].size and every at, sample in tape {
       start <= at < start + sizes[track] or sample == before[track][at]
     }
+  }
+}
+
+// No copy looks further back than the tapes go, so what's true of them is true of the whole tracks.
+proof fn tapes_are_enough(
+  block: Block,
+  meeting: Meeting,
+  tapes: [List<i16>],
+  tracks: [List<i16>],
+  origin: Int,
+) {
+  require block.is_part_of(meeting), block.frames.size <= block_frames, tracks.size == tapes.size
+  require is_played(block, meeting, meeting.reach(), tapes)
+  require every index, tape in tapes {
+    tape.size == tape_size(meeting) and shows(tape, tracks[index], origin)
+  }
+
+  claim is_played(block, meeting, origin + meeting.reach(), tracks)
+
+  prove every offset in 0..block.frames.size {
+    has_frame_of(block, offset, meeting, origin + meeting.reach(), tracks)
+  } by {
+    start = meeting.reach() + offset * meeting.frame_size()
+    sizes = meeting.sizes_in(block.span.first + offset)
+    prove meeting.reach() <= start and start + meeting.frame_size() <= tape_size(meeting)
+    prove every size in sizes { size <= meeting.frame_size() }
+    prove has_frame(block.frames[offset], sizes, start, tapes)
+    prove block.frames[offset].layout.reach <= start
+    prove has_frame(block.frames[offset], sizes, origin + start, tracks)
   }
 }
