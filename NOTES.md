@@ -3,6 +3,7 @@
 ## Open questions
 - **Does the rate cover the whole file?** It's taken to: header and checksums included, over the length of the longest track. So a rate that can't pay for a leader in every frame is refused, and the message gives the lowest rate that can. A clip of a few milliseconds needs a very high rate, and a recording with no samples fits none.
 - **How much unexplained sound is "too much"?** There's no fixed threshold. A copy earns bits when it has more unexplained sound than any other track that could use them, and the spare bits are enough to halve it. So at a high rate, a room's echo or noise earns bits too.
+- **Is a copy's unexplained sound measured against its source's original samples, or its decoded ones?** The original ones, so it's what a delay and a gain can't account for, such as a second speaker. The noise from coding the source counts once, as the source's own unexplained sound, since bits there help every copy. A played copy also has its gain's share of that noise, so its real error can be many times its figure. Adding an estimate of that share to the figure moved the demo's overall signal-to-noise ratio by about 0.3 dB at most, at 48 to 192 kbit/s, in its own room or a dry one.
 - **What if the neediest track can't afford its next step?** The bits go to the next neediest that can.
 
 ## Rules that must always hold

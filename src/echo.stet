@@ -12,7 +12,19 @@ pub inline fn quieter(sample: i16, gain: Gain) -> i16 {
   claim Int(result).abs() <= Int(sample).abs()
   claim never panics
 
+  // It's the nearest whole number to the sample times the gain.
+  claim 2 * (unit_gain * Int(result) - sample * gain).abs() <= unit_gain
+
   i16((i32(sample) * i32(gain) + unit_gain / 2) >> 8)
+}
+
+// If a source's sample is decoded wrongly, its copy is off by the gain's share of that and less
+// than one more, and never by more than the source is.
+pub proof fn errors_shrink(original: i16, decoded: i16, gain: Gain) {
+  spec in_source = (Int(decoded) - original).abs()
+  spec in_copy = (Int(quieter(decoded, gain)) - quieter(original, gain)).abs()
+  claim unit_gain * (in_copy - 1) < gain.abs() * in_source
+  claim in_copy <= in_source
 }
 
 // Writes the copy for the frame that begins at `start` in its source's samples.

@@ -1,5 +1,6 @@
-import ./recordings { encoded, lowest_rate }
-import ./sounds
+import ./echo { Echo }
+import ./recordings { blocks_of, decoded, encoded, lowest_rate }
+import ./sounds { heard, mixed, silence, speech, squared_error }
 
 type Tracks = List<List<i16>> where 1 <= it.size <= 5
 
@@ -32,4 +33,74 @@ test "the size of a batch doesn't change the file" {
   voice = sounds.speech(1, 4700)
   tracks = [voice, sounds.heard(voice, 15, 0.5), sounds.speech(2, 4100)]
   expect encoded(tracks, 1000, 16, batch_samples: 1) == encoded(tracks, 1000, 16)
+}
+
+// Two people at 2 kHz, who overlap in the middle, and a listener who leaves early.
+fn dry_room(seed: u64) -> List<List<i16>> {
+  first = speech(seed, 800, 4000.0) + silence(400)
+  second = silence(500) + speech(seed ^ 3, 700, 4000.0)
+  [
+    mixed(first, heard(second, 31, 0.1)),
+    mixed(heard(first, 6, 0.7), heard(second, 25, 0.03)),
+    mixed(heard(first, 31, 0.1), second),
+    mixed(heard(first, 20, -0.03), heard(second, 9, -0.4))[..1111],
+  ]
+}
+
+// One copy in a file: the encoder's figure for it, and the errors in what the decoder plays.
+data Measured { echo: Echo, size: Size, figure: Int, error: Int, source_error: Int }
+
+fn measure_copies(tracks: [List<i16>], rate: Rate) -> List<Measured> {
+  file = encoded(tracks, 2000, rate)
+  (meeting, blocks) = blocks_of(file)
+  played = decoded(file)
+  var copies = List<Measured>()
+  for number, frame in blocks.flat_map(block => block.frames) {
+    (start, sizes) = (40 * number, meeting.sizes_in(number))
+    windows = tracks.map(track => window(track, start - 32, 32 + 40))
+    for track, role in frame.roles {
+      :copied(echo) = role else continue
+      (size, source, earlier) = (sizes[track], echo.source, start - echo.delay)
+      fit = Excerpt(windows[track], 32, size)
+        .fit(Excerpt(windows[source], 32, sizes[source]), source)
+      expect fit.echo == echo
+      copies.push(Measured {
+        echo,
+        size,
+        figure: fit.unexplained,
+        error: error_in(tracks[track], played[track], start, size),
+        source_error: error_in(tracks[source], played[source], earlier, size),
+      })
+    }
+  }
+
+  copies
+}
+
+fn window(track: [i16], start: Int, size: Size) -> List<i16> {
+  List.filled_by(size, i => track.get(start + i) else 0)
+}
+
+fn error_in(original: [i16], played: [i16], start: Int, size: Size) -> Int {
+  squared_error(window(original, start, size), window(played, start, size))
+}
+
+test "a played copy's error is its figure, apart from its source's noise" (seed: u64, extra: u8) {
+  tracks = dry_room(seed)
+  copies = measure_copies(tracks, lowest_rate(tracks, 2000) + extra / 4)
+  for Measured { echo, size, figure, error, source_error } in copies {
+    // As lengths of vectors, two errors differ by at most what was added. Each sample is rounded.
+    noise = F64(source_error).sqrt()
+    passed_on = min(noise, noise * F64(echo.gain.abs()) / 256.0 + F64(size).sqrt())
+    expect (F64(error).sqrt() - F64(figure).sqrt()).abs() <= passed_on + 1e-9
+  }
+}
+
+test "a copy of a source that came back exactly has just the error of its figure" {
+  // The hiss is too faint to be worth more bits than the voice is, until that's exact.
+  voice = speech(1, 1200, 300.0)
+  tracks = [voice, mixed(heard(voice, 31, 0.3), sounds.noise(2, 1200, 1)), heard(voice, 7, 0.6)]
+  exact = measure_copies(tracks, 44).filter(measured => measured.source_error == 0)
+  expect exact.any(measured => measured.figure > 0)
+  expect exact.all(measured => measured.error == measured.figure)
 }

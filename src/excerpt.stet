@@ -50,10 +50,26 @@ pub fn Excerpt.with_lead_in(self) -> [F32] {
   @exact.values[@reach - ladder.lead_in..@reach + @size]
 }
 
+// The energy of what the copy misses, if it's made from the source's original samples. The noise
+// that coding adds to those is the source's own unexplained sound, and isn't counted again here.
+pub spec fn Excerpt.unexplained_by(self, source: Excerpt, copied: Echo) -> Int {
+  range_list(0, @size)
+    .sum(at => squared_miss(@sample(at), source.sample(at - copied.delay), copied.gain))
+}
+
+// `at` counts from the frame's start.
+spec fn Excerpt.sample(self, at: Int) -> i16 { @samples.get(@reach + at) else 0 }
+
+spec fn squared_miss(target: i16, source: i16, gain: Gain) -> Int {
+  missed = Int(target) - echo.quieter(source, gain)
+  missed * missed
+}
+
 // Finds the best copy of this frame from the source, which is the track with that index.
 pub fn Excerpt.fit(self, source: Excerpt, index: TrackIndex) -> Fit {
   require source.reach == @reach
   claim result.echo.source == index and result.echo.delay < @reach
+  claim result.unexplained == @unexplained_by(source, result.echo)
 
   found = @search(source)
   echo = Echo { source: index, delay: found.delay, gain: to_gain(found.gain) }
@@ -81,6 +97,7 @@ fn to_gain(factor: F64) -> Gain {
 
 simd fn squared_error(target: [i16], source: [i16], gain: Gain) -> Energy {
   require target.size == source.size, target.size <= meeting.max_frame_size
+  claim result == range_list(0, target.size).sum(at => squared_miss(target[at], source[at], gain))
 
   var total = 0
   for i in 0..target.size {
