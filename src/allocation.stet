@@ -2,6 +2,8 @@
 // one if that's all there is, and every other track is a copy of it. Then, a step at a time, the
 // track with the most unexplained sound gets the fewest bits that halve it, until none can afford a
 // step.
+part fairness
+
 import ./echo { Echo }
 import ./excerpt { Excerpt }
 import ./frame { Frame, Layout, Role }
@@ -22,8 +24,9 @@ data Seat { unexplained: Energy, ladder: Ladder? = none }
 // A track's next step: it would be coded directly at this width, for `cost` more bits.
 data Bid { unexplained: Energy, width: Width, cost: Int }
 
-// `spare` is what's left of the bits, for the next frame.
-pub data Allocated { frame: Frame, spare: Size }
+// `spare` is what's left of the bits, for the next frame. `history` has the choices at the start
+// and after each step.
+pub data Allocated { frame: Frame, spare: Size, history: ProofOnly<List<List<Choice>>> }
 
 pub fn allocate(tracks: [Excerpt], leader: Size, layout: Layout, bits: Size) -> Allocated {
   require leader < tracks.size <= meeting.max_tracks
@@ -34,52 +37,101 @@ pub fn allocate(tracks: [Excerpt], leader: Size, layout: Layout, bits: Size) -> 
   claim layout.frame_bits(result.frame.roles) + result.spare == bits
   claim result.frame.leader == leader and result.frame.has_sizes(tracks.map(track => track.size))
 
+  // The frame is reached by fair steps alone, and bits are left over only if no track can use them.
+  claim result.history.first() is some(first) and is_start(first, leader)
+  claim is_fair(result.history, tracks, layout, bits)
+  claim result.history.last() is some(last) and last == choices_in(result.frame.roles)
+  claim is_finished(choices_in(result.frame.roles), tracks, layout, result.spare)
+
   has_second_bit =
     bits >= layout.fewest_bits(tracks.size, tracks[leader].size) + tracks[leader].size
   var (choices, seats) = start_with(leader, tracks, has_second_bit)
   var spare: Size = bits - layout.index_bits - choices.sum(choice => choice.bits(layout))
+  spec var history = [choices][..]
   loop {
-    invariant covers(choices, tracks) and is_anchored(leader, choices)
-    invariant layout.index_bits + choices.sum(choice => choice.bits(layout)) + spare == bits
-    invariant every choice in choices {
-      if choice is :copied(copied) { copied.delay < layout.reach }
-    }
+    invariant are_up_to_date(seats, choices, tracks)
+    invariant history.size > 0
+      and is_start(history[0], leader)
+      and history[history.size - 1] == choices
+    invariant is_fair(history, tracks, layout, bits)
+    invariant choices[leader] is :direct(_, _) and bits_of(choices, layout) + spare == bits
 
-    bids = List.filled_by(tracks.size, i => seats[i].bid(choices[i], tracks[i].size, layout))
-    (winner, bid) = neediest(bids, spare) else break
-    ladder = seats[winner].ladder else {
-      seats[winner].ladder = Ladder(tracks[winner].with_lead_in())
+    (winner, bid) = next_in_line(choices, seats, tracks, layout, spare) else break
+    if seats[winner].ladder is none {
+      seats[winner].ladder = ladder_of(winner, tracks)
       continue
     }
 
-    seats[winner].unexplained = ladder.unexplained_at(bid.width)
-    before = choices[winner]
-    choices[winner] = :direct(bid.width, tracks[winner].size)
-    spare -= choices[winner].bits(layout) - before.bits(layout)
-    if before is :copied(_) and choices.count(choice => choice is :direct(_, _)) <= max_sources {
-      offer_source(winner, tracks, edit choices, edit seats)
-    }
+    spec before = choices
+    widen(winner, bid.width, tracks, edit choices, edit seats)
+    prove is_fair_step(before, choices, tracks, layout, spare)
+    spec history += [choices]
+    spare -= bid.cost
   }
 
-  Allocated { frame: Frame(layout, leader, coded(choices, seats, tracks, layout)), spare }
-}
-
-spec fn is_anchored(leader: Size, choices: [Choice]) -> Bool {
-  leader < choices.size and choices[leader] is :direct(_, _) and every choice in choices {
-    if choice is :copied(copied) {
-      copied.source < choices.size and choices[copied.source] is :direct(_, _)
-    }
+  Allocated {
+    frame: Frame(layout, leader, coded(choices, seats, tracks, layout)),
+    spare,
+    history: proof_only(history),
   }
 }
 
-// There's a choice for each track, and a direct one pays for all of its samples.
-spec fn covers(choices: [Choice], tracks: [Excerpt]) -> Bool {
-  choices.size == tracks.size and every i, choice in choices {
-    if choice is :direct(_, size) { size == tracks[i].size }
+// Returns the track that gets the next bits, and its bid, which is only a guess until it has a
+// ladder.
+fn next_in_line(
+  choices: [Choice],
+  seats: [Seat],
+  tracks: [Excerpt],
+  layout: Layout,
+  spare: Size,
+) -> (Size, Bid)? {
+  proved require are_up_to_date(seats, choices, tracks)
+  claim if result is none { is_finished(choices, tracks, layout, spare) }
+  claim if result is some((winner, bid)) {
+    winner < tracks.size
+      and is_first_in_line(winner, choices, tracks, layout, spare)
+      and bid.cost
+        == frame.voice_bits(bid.width, tracks[winner].size) - choices[winner].bits(layout)
+      and bid.cost <= spare
+      and (seats[winner].ladder is none
+        or is_next_width(bid.width, winner, choices[winner], tracks))
+  }
+
+  neediest(List.filled_by(tracks.size, i => seats[i].bid(i, choices[i], tracks, layout)), spare)
+}
+
+// Codes the winner directly at this width. If it was a copy, the other copies may move over to it.
+fn widen(
+  winner: TrackIndex,
+  width: Width,
+  tracks: [Excerpt],
+  edit choices: [Choice],
+  edit seats: [Seat],
+) {
+  proved require are_up_to_date(seats, choices, tracks)
+  proved require winner < tracks.size and is_next_width(width, winner, choices[winner], tracks)
+  claim are_up_to_date(seats, choices, tracks) and is_step_for(winner, old choices, choices, tracks)
+  claim every layout: Layout {
+    bits_of(choices, layout) - bits_of(old choices, layout)
+      == frame.voice_bits(width, tracks[winner].size) - (old choices)[winner].bits(layout)
+  }
+
+  ladder = seats[winner].ladder else panic("a track has a ladder before it gets bits")
+  was_copied = choices[winner] is :copied(_)
+  seats[winner].unexplained = ladder.unexplained_at(width)
+  choices[winner] = :direct(width, tracks[winner].size)
+  if was_copied and choices.count(choice => choice is :direct(_, _)) <= max_sources {
+    offer_source(winner, tracks, edit choices, edit seats)
   }
 }
 
-// Returns the track that gets the next bits, and its bid.
+fn ladder_of(track: Size, tracks: [Excerpt]) -> Ladder {
+  claim is_ladder_of(result, track, tracks)
+
+  Ladder(tracks[track].with_lead_in())
+}
+
+// Returns the track with the winning bid, and that bid.
 fn neediest(bids: [Bid?], spare: Size) -> (Size, Bid)? {
   // Bits are left over only if no track can use them.
   claim if result is none {
@@ -88,10 +140,13 @@ fn neediest(bids: [Bid?], spare: Size) -> (Size, Bid)? {
     }
   }
 
-  // The winner can be paid, and no other track that can be paid has more unexplained sound.
+  // The winner can be paid, and no other track that can be paid has more unexplained sound. A tie
+  // goes to the earlier track.
   claim if result is some((track, won)) {
-    track < bids.size and bids[track] == won and won.cost <= spare and every other in bids {
-      if other is some(bid) and bid.cost <= spare { bid.unexplained <= won.unexplained }
+    track < bids.size and bids[track] == won and won.cost <= spare and every i, other in bids {
+      if other is some(bid) and bid.cost <= spare {
+        bid.unexplained < won.unexplained or (bid.unexplained == won.unexplained and track <= i)
+      }
     }
   }
 
@@ -104,6 +159,10 @@ fn neediest(bids: [Bid?], spare: Size) -> (Size, Bid)? {
   }
 
   best
+}
+
+fn Choice.width(self) -> Size {
+  if self is :direct(width, _) { width } else { 0 }
 }
 
 fn Choice.bits(self, layout: Layout) -> Size {
@@ -120,19 +179,15 @@ fn start_with(
   has_second_bit: Bool,
 ) -> (List<Choice>, List<Seat>) {
   require leader < tracks.size
-  claim covers(result.0, tracks) and is_anchored(leader, result.0)
+  claim are_up_to_date(result.1, result.0, tracks) and is_start(result.0, leader)
 
   var choices = List<Choice>(), seats = List<Seat>()
   for i, track in tracks {
-    invariant choices.size == i and every j, choice in choices {
-      match choice {
-        :direct(_, size) => size == tracks[j].size
-        :copied(copied) => j != leader and copied.source == leader
-      }
-    }
+    invariant choices.size == seats.size == i and is_start(choices, leader)
+    invariant every j, seat in seats { seat.is_up_to_date(j, choices[j], tracks) }
 
     if i == leader {
-      ladder = Ladder(track.with_lead_in())
+      ladder = ladder_of(i, tracks)
       width = if has_second_bit and ladder.unexplained_at(2) < ladder.unexplained_at(1) {
         2
       } else {
@@ -152,13 +207,23 @@ fn start_with(
 }
 
 // A track that has no ladder yet bids as little as it possibly could, so it never loses its turn.
-fn Seat.bid(self, choice: Choice, size: FrameSize, layout: Layout) -> Bid? {
+fn Seat.bid(self, track: Size, choice: Choice, tracks: [Excerpt], layout: Layout) -> Bid? {
+  proved require @is_up_to_date(track, choice, tracks)
+  claim every width in 1..=voice.max_width {
+    if halves(width, track, choice, tracks) { result is some(bid) and bid.width <= width }
+  }
+
+  claim if result is some(bid) {
+    bid.unexplained == @unexplained
+      and bid.cost == frame.voice_bits(bid.width, tracks[track].size) - choice.bits(layout)
+      and (@ladder is none or halves(bid.width, track, choice, tracks))
+  }
+
   if @unexplained == 0 { return none }
 
-  narrowest = if choice is :direct(width, _) { width + 1 } else { 1 }
-  for width in narrowest..=voice.max_width {
+  for width in choice.width() + 1..=voice.max_width {
     if @ladder is some(ladder) and ladder.unexplained_at(width) > @unexplained / 2 { continue }
-    cost = frame.voice_bits(width, size) - choice.bits(layout)
+    cost = frame.voice_bits(width, tracks[track].size) - choice.bits(layout)
     return Bid { unexplained: @unexplained, width, cost }
   }
 
@@ -167,10 +232,11 @@ fn Seat.bid(self, choice: Choice, size: FrameSize, layout: Layout) -> Bid? {
 
 // Moves each copy over to this source, if that explains it better than the one that it has.
 fn offer_source(source: TrackIndex, tracks: [Excerpt], edit choices: [Choice], edit seats: [Seat]) {
-  claim every i, choice in choices { is_same_or_moved((old choices)[i], choice, source) }
-  claim every layout: Layout {
-    choices.sum(choice => choice.bits(layout)) == (old choices).sum(choice => choice.bits(layout))
-  }
+  proved require are_up_to_date(seats, choices, tracks)
+    and choices.get(source) is some(:direct(_, _))
+  claim are_up_to_date(seats, choices, tracks)
+  claim every i, choice in choices { is_same_or_closer(i, (old choices)[i], choice, tracks) }
+  claim every layout: Layout { bits_of(choices, layout) == bits_of(old choices, layout) }
 
   for i, track in tracks {
     if choices[i] is :direct(_, _) { continue }
@@ -182,19 +248,10 @@ fn offer_source(source: TrackIndex, tracks: [Excerpt], edit choices: [Choice], e
   }
 }
 
-spec fn is_same_or_moved(before: Choice, after: Choice, source: TrackIndex) -> Bool {
-  after == before or (before is :copied(_) and after is :copied(copied) and copied.source == source)
-}
-
 fn coded(choices: [Choice], seats: [Seat], tracks: [Excerpt], layout: Layout) -> List<Role> {
-  proved require covers(choices, tracks)
+  proved require are_up_to_date(seats, choices, tracks)
   claim result.sum(role => layout.role_bits(role)) == choices.sum(choice => choice.bits(layout))
-  claim result.size == choices.size and every i, role in result {
-    match role {
-      :direct(direct) => choices[i] == :direct(direct.tuning.width, direct.codes.size)
-      :copied(copied) => choices[i] == :copied(copied)
-    }
-  }
+  claim choices_in(result) == choices
 
   var roles = List<Role>()
   for i, choice in choices {
@@ -208,4 +265,28 @@ fn coded(choices: [Choice], seats: [Seat], tracks: [Excerpt], layout: Layout) ->
   }
 
   roles
+}
+
+// Each seat has its track's true figures, and the source of every copy is coded directly.
+spec fn are_up_to_date(seats: [Seat], choices: [Choice], tracks: [Excerpt]) -> Bool {
+  seats.size == choices.size == tracks.size and every i, choice in choices {
+    seats[i].is_up_to_date(i, choice, tracks)
+      and if choice is :copied(copied) { choices.get(copied.source) is some(:direct(_, _)) }
+  }
+}
+
+spec fn Seat.is_up_to_date(self, track: Int, choice: Choice, tracks: [Excerpt]) -> Bool {
+  0 <= track < tracks.size
+    and @unexplained == unexplained(track, choice, tracks)
+    and if @ladder is some(ladder) { is_ladder_of(ladder, track, tracks) }
+    and match choice {
+      :direct(_, size) => size == tracks[track].size
+      :copied(copied) => copied.delay < tracks[track].reach
+    }
+}
+
+spec fn is_ladder_of(ladder: Ladder, track: Int, tracks: [Excerpt]) -> Bool {
+  every width in 1..=voice.max_width {
+    ladder.unexplained_at(width) == unexplained_at(width, track, tracks)
+  }
 }

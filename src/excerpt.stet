@@ -53,6 +53,7 @@ pub fn Excerpt.with_lead_in(self) -> [F32] {
 // The energy of what the copy misses, if it's made from the source's original samples. The noise
 // that coding adds to those is the source's own unexplained sound, and isn't counted again here.
 pub spec fn Excerpt.unexplained_by(self, source: Excerpt, copied: Echo) -> Int {
+  opaque
   range_list(0, @size)
     .sum(at => squared_miss(@sample(at), source.sample(at - copied.delay), copied.gain))
 }

@@ -15,6 +15,7 @@ pub const lead_in = 2
 // For each width from the narrowest up, a way to code the frame and the sound that it leaves
 // unexplained.
 pub type Ladder { tunings: List<Tuning>, errors: List<Energy> }
+  claim @errors.size == lanes
 
 // Sums of products over a frame, of each sample (x), the last one (a) and the one before that (b).
 data Moments { xx: F64, xa: F64, xb: F64, aa: F64, ab: F64, bb: F64 }
@@ -58,6 +59,7 @@ fn to_i16(whole: F32) -> i16 {
 // samples as `levels` has room for.
 simd fn try_tunings(samples: [F32], tunings: [Tuning], edit levels: [Row]) -> List<Energy> {
   require samples.size >= lead_in, tunings.size == lanes
+  claim result.size == lanes
 
   slope = row_by(k => tunings[k].compander().slope)
   bend = row_by(k => tunings[k].compander().bend)
