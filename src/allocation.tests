@@ -1,4 +1,6 @@
+import random
 import cursor/low_bits
+import ./plain_allocation as plain { Microphone, Stored }
 import ./sounds { heard, mixed, speech }
 
 const reach = 20
@@ -125,4 +127,63 @@ test "it matches a plain model, and writes the bits that it counted" (
   var out = low_bits.Writer()
   allocated.frame.write(edit out)
   expect 8 * out.out.size + out.pending + allocated.spare == fewest + spare
+}
+
+const small_layout = Layout { index_bits: 4, delay_bits: 4, reach: plain.reach }
+const small_window = plain.reach + plain.frame_size
+
+// The sounds have to be quiet, so that the encoder's sums in F32 are as exact as the model's.
+fn stored_as_modeled(tracks: [Microphone], leader: Size, spare: Size) -> List<Stored> {
+  bits = plain.bits_of(List.filled_by(tracks.size, i => Int(i == leader)), tracks) + spare
+  allocated = allocate(tracks.map(track => track.excerpt()), leader, small_layout, bits)
+  stored = allocated.frame.roles.map(role => match role {
+    :direct(direct) => Stored.direct(direct.tuning.width)
+    :copied(copied) => Stored.copied(copied)
+  })
+
+  expect (stored, allocated.spare) == plain.allocate(tracks, leader, bits)
+  stored
+}
+
+fn ending_after(length: Size, sound: [i16]) -> Microphone {
+  samples = sound[..plain.reach + length] + sounds.silence(plain.frame_size - length)
+  Microphone { samples, size: length }
+}
+
+test "any table matches a model that measures for itself" (seed: u64) {
+  var rng = random.new(seed), tracks = List<Microphone>()
+  seats = rng.between(1, 16)
+  for _ in 0..seats {
+    // Seats often hear the same speaker, and sometimes in just the same way.
+    speaker = speech(seed ^ u64(rng.below(seats)), small_window, 400.0)
+    sound = heard(speaker, 5 * rng.below(4), [1.0, 1.0, 0.5, -0.2, 0.0][rng.below(5)])
+    tracks.push(ending_after([0, 1, rng.below(20), 20, 20, 20][rng.below(6)], sound))
+  }
+
+  for most in [40, 100 * seats, 300 * seats] {
+    _ = stored_as_modeled(tracks, rng.below(seats), rng.below(most))
+  }
+}
+
+test "a track that has ended gets no spare bits, even if it leads" {
+  sound = speech(1, small_window, 400.0)
+  tracks = [
+    ending_after(0, sound),
+    ending_after(0, sound),
+    ending_after(7, sounds.noise(1, small_window, 400)),
+  ]
+  expect stored_as_modeled(tracks, 0, 44 + 2 * 7)
+    is [:direct(1), :copied(Echo { source: 0, gain: 0, .. }), :direct(2)]
+}
+
+test "the eighth direct track is copied, but the ninth isn't" {
+  // Each of nine seats has a click to itself, and no delay moves a louder one onto a quieter one.
+  var clicks = List.filled(9, sounds.silence(small_window))
+  for i in 0..9 { clicks[i][small_window - 1 - i] = i16(900 - 50 * i) }
+  tracks = (clicks + [heard(clicks[7], 0, 0.25), heard(clicks[8], 0, 0.25)]).map(
+    sound => ending_after(20, sound)
+  )
+  stored = stored_as_modeled(tracks, 0, 5000)
+  expect stored[..9].all(role => role is :direct(_))
+  expect stored[9..] is [:copied(Echo { source: 7, delay: 0, .. }), :direct(_)]
 }
