@@ -7,7 +7,7 @@ import ./container { Chain, Span, block_frames }
 import ./excerpt { Excerpt }
 import ./frame { Frame, Layout }
 import ./leader { Follower }
-import ./meeting { Length, Meeting }
+import ./meeting { Energy, Length, Meeting }
 
 // A batch has at least this many blocks, to keep a few cores busy.
 const min_batch_blocks = 4
@@ -90,14 +90,19 @@ spec fn is_on_budget(meeting: Meeting, frame_bytes: Size) -> Bool {
 
 // A leader depends on the frames before it, so leaders are chosen before the blocks go their ways.
 fn Batch.leaders(self, meeting: Meeting, edit follower: Follower) -> List<Size> {
-  size = meeting.frame_size()
-  levels_by_frame = parallel.filled_by(@span.end - @span.first, offset => {
-    @tracks.map(samples => leader.loudness(samples[meeting.reach() + offset * size..][..size]))
-  })
-
+  levels_by_frame =
+    parallel.filled_by(@span.end - @span.first, offset => @levels(meeting, @span.first + offset))
   var leaders = List<Size>()
   for levels in levels_by_frame { leaders.push(follower.next(levels)) }
   leaders
+}
+
+// The zeros after a track's end are left out, since the drop to them from an offset would seem
+// loud.
+fn Batch.levels(self, meeting: Meeting, number: Length) -> List<Energy> {
+  start = meeting.reach() + (number - @span.first) * meeting.frame_size()
+  sizes = meeting.sizes_in(number)
+  List.filled_by(sizes.size, track => leader.loudness(@tracks[track][start..][..sizes[track]]))
 }
 
 // Bits that a frame can't use go to the next one in its block.

@@ -104,3 +104,12 @@ test "a copy of a source that came back exactly has just the error of its figure
   expect exact.any(measured => measured.figure > 0)
   expect exact.all(measured => measured.error == measured.figure)
 }
+
+fn leaders_of(tracks: [List<i16>]) -> List<Size> {
+  blocks_of(encoded(tracks, 1000, 20)).1.flat_map(block => block.frames.map(frame => frame.leader))
+}
+
+test "a silent microphone with an offset doesn't take the lead by ending inside a frame" {
+  tracks = [sounds.noise(1, 210, 300), List.filled(each(50, 210), i16(1000))]
+  expect leaders_of(tracks) == List.filled(11, 0)
+}
