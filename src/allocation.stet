@@ -30,7 +30,10 @@ pub data Allocated { frame: Frame, spare: Size, history: ProofOnly<List<List<Cho
 
 pub fn allocate(tracks: [Excerpt], leader: Size, layout: Layout, bits: Size) -> Allocated {
   require leader < tracks.size <= meeting.max_tracks
-  require bits >= layout.fewest_bits(tracks.size, tracks[leader].size)
+  proved require if tracks.get(leader) is some(leading) {
+    bits >= layout.fewest_bits(tracks.size, leading.size)
+  }
+
   proved require tracks.size <= 1 << layout.index_bits
   proved require every track in tracks { track.reach == layout.reach }
   claim result.frame.layout == layout

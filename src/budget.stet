@@ -34,6 +34,12 @@ pub fn frame_bytes(meeting: Meeting, rate: Rate) -> Size {
     not fits(container.overhead(meeting) + meeting.frame_count() * (result + 1), meeting, rate)
   }
 
+  // A rate is only refused if it can't pay for a leader in every frame, counting the last as full.
+  spec fewest = Layout(meeting).fewest_bits(meeting.tracks.size, meeting.frame_size()).ceil_div(8)
+  spec smallest_file = container.overhead(meeting) + meeting.frame_count() * fewest
+  claim succeeds == fits(smallest_file, meeting, rate)
+  claim if succeeds { result >= fewest }
+
   length = i128(meeting.length())
   if length == 0 { fail Unaffordable.no_samples }
 

@@ -113,6 +113,8 @@ fn Batch.encode_block(
   leaders: [Size],
   frame_bytes: Size,
 ) -> Block {
+  proved require 8 * frame_bytes
+    >= Layout(meeting).fewest_bits(meeting.tracks.size, meeting.frame_size())
   claim result.span == span and result.is_part_of(meeting)
 
   // A block never takes more than its frames' share.

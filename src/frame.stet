@@ -85,15 +85,15 @@ pub spec fn Layout.frame_bits(self, roles: [Role]) -> Int {
   @index_bits + roles.sum(role => @role_bits(role))
 }
 
-// Every track's index fits its field, and so does every delay, since it's in reach.
+// Every track's index fits its field. So does every delay, since it's in reach.
 pub spec fn Layout.has_room_for(self, roles: [Role]) -> Bool {
   roles.size <= 1 << @index_bits and every role in roles {
-    if role is :copied(copied) { @has_room_for_echo(copied) }
+    if role is :copied(copied) { copied.delay < @reach }
   }
 }
 
 spec fn Layout.has_room_for_echo(self, copied: Echo) -> Bool {
-  copied.source < 1 << @index_bits and copied.delay < @reach
+  copied.source < 1 << @index_bits and copied.delay < 1 << @delay_bits
 }
 
 pub fn Frame.new(layout: Layout, leader: Size, take roles: List<Role>) -> Frame {
@@ -254,7 +254,7 @@ fn read_role(edit bits: low_bits.Reader, layout: Layout, size: FrameSize) -> Rol
 spec fn suits(role: Role, layout: Layout, size: FrameSize) -> Bool {
   match role {
     :direct(direct) => direct.codes.size == size
-    :copied(copied) => layout.has_room_for_echo(copied)
+    :copied(copied) => layout.has_room_for_echo(copied) and copied.delay < layout.reach
   }
 }
 
@@ -318,9 +318,14 @@ spec fn all_fit(codes: [i16], width: Width) -> Bool {
 }
 
 fn read_echo(edit bits: low_bits.Reader, layout: Layout) -> Echo {
-  claim if succeeds { layout.has_room_for_echo(result) }
+  claim if succeeds {
+    layout.has_room_for_echo(result) and result.delay < layout.reach
+  }
+
   claim every sent: Echo {
-    if layout.has_room_for_echo(sent) and comes_next(echo_encoding(sent, layout), old bits) {
+    if layout.has_room_for_echo(sent)
+        and sent.delay < layout.reach
+        and comes_next(echo_encoding(sent, layout), old bits) {
       succeeds and result == sent and was_read(echo_encoding(sent, layout), old bits, bits)
     }
   }

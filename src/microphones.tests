@@ -1,0 +1,26 @@
+import system { FakeDisk }
+
+const recorded: List<List<i16>> = [[1, 2, 3], [-1, -2, -3], [], [4, 5, 6, 7, 8, 9]]
+
+fn disk_with_recordings() -> FakeDisk {
+  var disk = FakeDisk.new(), stereo = wav.header(8000, 6) + wav.to_bytes([1, -1, 2, -2, 3, -3])
+  stereo.store_le16(22, 2)  // channels
+  stereo.store_le16(32, 4)  // stride
+  disk.files["pair.wav"] = stereo
+  disk.files["empty.wav"] = wav.header(8000, 0)
+  disk.files["long.wav"] = wav.header(8000, 6) + wav.to_bytes(recorded[3])
+  disk
+}
+
+with Fs, Disk, FileInfo, FileControl = disk_with_recordings()
+
+test "any stretch has every track in step, with zeros before its start and after its end" {
+  table = open(["pair.wav", "empty.wav", "long.wav"])
+  expect table.meeting.tracks.map(track => track.length) == [3, 3, 0, 6]
+  for from in -3..8 {
+    for to in max(from, 0)..10 {
+      expect table.read(from, to)
+        == recorded.map(track => List.filled_by(to - from, i => track.get(from + i) else 0))
+    }
+  }
+}
