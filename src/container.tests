@@ -57,6 +57,16 @@ test "a forged header is refused" {
   expect read_back(concat([signature, chain.wrap(body)]), 0) fails :bad_header
 }
 
+test "a forged length or name that its type can't hold is refused" {
+  too_long = [u8(0x81), 0x80, 0x80, 0x80, 0x80, 0x20]  // 2^40 + 1
+  track = each(concat([too_long, [0]]), [5, 1, 0xff])
+  expect parse_header(concat([[0x80, 0x7d, 1], track])) fails :bad_header
+}
+
+test "a chunk that's too large is refused before it's read" {
+  expect read_back(concat([signature, [1, 0, 0, 8]]), 0) fails :bad_chunk
+}
+
 test "a span splits into whole parts and a rest" {
   expect Span { first: 10, end: 17 }.split(5)
     == [Span { first: 10, end: 15 }, Span { first: 15, end: 17 }]

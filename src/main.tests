@@ -3,6 +3,7 @@ import server/scenarios {
   CommandResult, check_all_or_nothing, check_concurrent, main_host, read_file, read_file_bytes,
   run_command, start_command, write_file,
 }
+import ./container
 import ./recordings
 import ./sounds { heard, mixed, silence, speech }
 import ./wav
@@ -116,6 +117,17 @@ test "decode exports nothing from a damaged file" with scenarios {
     expect run_command("decode cut.huddle -o out") == refusal(`"cut.huddle": it's cut short`)
     expect run_command("decode bad.huddle -o out")
       == refusal(`"bad.huddle": it's damaged: a size or a checksum is wrong`)
+    expect exported() == []
+  })
+}
+
+test "decode exports nothing from a forged frame, even if its checksum is right" with scenarios {
+  with_recordings(() => {
+    var chain = container.Chain()
+    header = chain.wrap_header(recordings.meeting_of(conversation(), 1000))
+    write_file("forged", header + chain.wrap([0, 0, 0, 0]))  // Both tracks are copies.
+    expect run_command("decode forged -o out")
+      == refusal(`"forged": it's damaged: a frame's leader isn't coded directly`)
     expect exported() == []
   })
 }
