@@ -77,5 +77,12 @@ pub fn Meeting.samples_before(self, track: Track, frame: Length) -> Length {
 pub fn Meeting.sizes_in(self, frame: Length) -> List<FrameSize> {
   claim result.size == @tracks.size
 
+  // No sample falls between two frames, or is in both.
+  claim every index, track in @tracks {
+    if Length.of(frame + 1) is some(next) {
+      @samples_before(track, frame) + result[index] == @samples_before(track, next)
+    }
+  }
+
   @tracks.map(track => min(track.length - @samples_before(track, frame), @frame_size()))
 }
