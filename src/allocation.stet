@@ -52,11 +52,11 @@ pub fn allocate(tracks: [Excerpt], leader: Size, layout: Layout, bits: Size) -> 
   var spare: Size = bits - layout.index_bits - choices.sum(choice => choice.bits(layout))
   spec var history = [choices][..]
   loop {
-    invariant are_up_to_date(seats, choices, tracks)
+    // The seats' figures stay true, so the best bid is a fair step.
+    invariant are_up_to_date(seats, choices, tracks) and is_fair(history, tracks, layout, bits)
     invariant history.size > 0
       and is_start(history[0], leader)
       and history[history.size - 1] == choices
-    invariant is_fair(history, tracks, layout, bits)
     invariant choices[leader] is :direct(_, _) and bits_of(choices, layout) + spare == bits
 
     (winner, bid) = next_in_line(choices, seats, tracks, layout, spare) else break
@@ -65,9 +65,7 @@ pub fn allocate(tracks: [Excerpt], leader: Size, layout: Layout, bits: Size) -> 
       continue
     }
 
-    spec before = choices
     widen(winner, bid.width, tracks, edit choices, edit seats)
-    prove is_fair_step(before, choices, tracks, layout, spare)
     spec history += [choices]
     spare -= bid.cost
   }

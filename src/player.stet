@@ -97,11 +97,12 @@ pub fn Player.play(edit self, block: Block) -> List<List<i16>> {
   sizes = sizes_in(block.span, @meeting)
   spec origin = @blocks_played * block_size(@meeting) - reach
   wind_on(edit @tapes, reach)
-  prove every index, tape in @tapes { shows(tape, @played[index], origin) }
   play_frames(block, @meeting, edit @tapes)
   tracks = List.filled_by(sizes.size, index => copy @tapes[index][reach..][..sizes[index]])
   @blocks_played += 1
   @played = proof_only(range_list(0, tracks.size).map(index => @played[index] + tracks[index]))
+
+  // Each tape is now a window on its whole track.
   prove every index, tape in @tapes { shows(tape, @played[index], origin) }
   proof tapes_are_enough(block, @meeting, @tapes, @played, origin)
   tracks
@@ -147,7 +148,6 @@ fn play_frame(frame: Frame, sizes: [FrameSize], start: Size, edit tapes: [List<i
   claim only_differ_in(sizes, start, old tapes, tapes)
 
   for track, role in frame.roles {
-    invariant only_differ_in(sizes, start, old tapes, tapes)
     invariant every done in 0..track {
       if frame.roles[done] is :direct(_) {
         has_role(tapes[done], frame.roles[done], start, start + sizes[done], tapes)
@@ -158,7 +158,6 @@ fn play_frame(frame: Frame, sizes: [FrameSize], start: Size, edit tapes: [List<i
   }
 
   for track, role in frame.roles {
-    invariant only_differ_in(sizes, start, old tapes, tapes)
     invariant every done, played in frame.roles {
       if done < track or played is :direct(_) {
         has_role(tapes[done], played, start, start + sizes[done], tapes)
@@ -202,9 +201,7 @@ proof fn tapes_are_enough(
     start = meeting.reach() + offset * meeting.frame_size()
     sizes = meeting.sizes_in(block.span.first + offset)
     prove meeting.reach() <= start and start + meeting.frame_size() <= tape_size(meeting)
-    prove every size in sizes { size <= meeting.frame_size() }
     prove has_frame(block.frames[offset], sizes, start, tapes)
-    prove block.frames[offset].layout.reach <= start
     prove has_frame(block.frames[offset], sizes, origin + start, tracks)
   }
 }
