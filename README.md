@@ -31,15 +31,35 @@ The format is described at the top of src/container.stet and src/frame.stet.
 
 ## What's proved
 
-- In every frame that the encoder makes or the decoder accepts, the leader is coded directly, and so is the source of every copy. That a frame's bits read back the same is only tested.
-- No block of frames takes more than its share of bytes. Those shares and the header's and checksums' bytes, as counted, fit the rate. That the finished file does is tested, and that no step overdraws the spare bits is checked at run time.
-- Of the tracks whose next step can be paid for, the one with the most unexplained sound is picked, and none is picked only if none can be paid for. Measuring that sound and pricing the steps are only tested, the latter against a plain model.
-- The frames cover each track from its first sample to its last, and each decoded block gives a track exactly as many samples as it has there. Joining the blocks into a WAV file is only tested.
-- The leader that's picked has at least a third of the energy of the loudest microphone. Measuring the energy is only tested.
-- A gain never makes a sample louder, so a copy can't clip.
+The rules are those in NOTES.md. Unless it says otherwise, a proof is about runs that finish.
+
+**Length and alignment**
+- The blocks that encode writes, and those that decode reads, cover each frame once and in order. The frames cover each track's samples once.
+- decode finishes a WAV file for every track, and only after giving it exactly as many samples as the .huddle file's header says. The bytes of both files' headers, and of the samples, are only tested.
+- A frame is played at the same place in every track. A copy's sample is its gain times its source's decoded sample from exactly `delay` before, rounded, even if that was in an earlier block. That the encoder takes each frame from the right place in its inputs, and finds the right delay, is only tested.
+
+**Copies**
+- In every frame that the encoder makes or the decoder accepts, the leader is coded directly, and so is the source of every copy.
+- Every block that the encoder makes reads back as the same frames. Each source and delay fits its field. That a code fits its width is checked at run time, since it comes from floats. Wrapping the blocks in sizes and checksums, and unwrapping them, is only tested.
+- A gain never makes a sample louder, so a copy can't clip. Nor does it make an error in its source larger.
+
+**The rate**
+- All the bytes that encode hands over to be saved fit the rate, header and checksums included. They're counted in `hand_over`, and the proof wouldn't see code that went round that. Saving them is only tested.
+- A rate is refused exactly when it can't pay for the header, the checksums and, in every frame, a full frame of a one-bit leader and its copies. The lowest rate that the refusal names is only tested.
+
+**Spare bits**
+- A frame starts with one or two bits a sample for its leader, and gets the rest in steps. Each step goes to the track with the most unexplained sound, among those whose sound the spare bits could halve, and gives it the fewest bits that do. Bits are left over only if there's no such track. When the leader gets its second bit, and which source a copy takes, are only tested.
+- For a copy, that sound is exactly its squared error when it's made from its source's *original* samples. How near the played copy's error is to that is only tested. For a direct track it's the figure from a trial coding in floats, and it's only tested that the played track is at least that good.
+
+**The leader**
+- The leader that's picked has at least a third of the energy of the loudest microphone. Measuring the energy, and carrying that pick to the timeline, are only tested.
+
+**Damage and failures**
 - No bytes can crash the parsing of a .huddle file's header or of its frames. Unwrapping them, playing forged frames and reading damaged WAV files are only tested.
 - decode moves no file into place until it has finished writing all of them, and encode saves only where its check of the existing file allows it.
 
+`stet prove` lists `ladder_figure` as assumed: the trial coding isn't proved never to panic.
+
 ## What's only tested
 
-Alignment, sound quality, the search for delays, the timeline, speed, the refusal of damaged files, and what's left after a kill, a power cut or a failing disk. test/round_trip.py runs the built program on the demo, and slow/largest.py times an hour's meeting and 255 tracks.
+Besides what's named above: sound quality, the timeline, speed, the refusal of damaged files, and what's left after a kill, a power cut or a failing disk. src/plain_allocation.tests is a model of the spare bits that measures errors for itself. test/round_trip.py runs the built program on the demo, and slow/largest.py times an hour's meeting and 255 tracks.
