@@ -1,5 +1,4 @@
 // A run of frames that's coded by itself, and its bytes: the frames' bits, padded to a whole byte.
-import cursor/low_bits
 import ./container { BadFile, Span }
 import ./field { bits_of }
 import ./frame { Frame, Layout }
@@ -14,40 +13,17 @@ pub spec fn Block.is_part_of(self, meeting: Meeting) -> Bool {
   }
 }
 
-// A block that's written reads back the same.
-pub proof fn reads_back(block: Block, meeting: Meeting) {
-  require block.is_part_of(meeting)
-  claim parse(block.to_bytes(), meeting, block.span) == block
-}
+pub spec fn encoding_of(frames: [Frame]) -> [Int] { frames.flat_map(frame => frame.encoding()) }
 
-spec fn encoding_of(frames: [Frame]) -> [Int] { frames.flat_map(frame => frame.encoding()) }
-
-spec fn is_body_of(body: [u8], frames: [Frame]) -> Bool {
+pub spec fn is_body_of(body: [u8], frames: [Frame]) -> Bool {
   encoding_of(frames).is_prefix_of(bits_of(body)) and 8 * body.size < encoding_of(frames).size + 8
-}
-
-pub spec fn bits_in(frames: [Frame]) -> Int {
-  frames.sum(frame => frame.layout.frame_bits(frame.roles))
-}
-
-pub fn Block.to_bytes(self) -> List<u8> {
-  claim is_body_of(result, @frames)
-  claim result.size == (bits_in(@frames) + 7) / 8
-
-  var out = low_bits.Writer()
-  for done, frame in @frames {
-    invariant field.written(out) == encoding_of(@frames[..done])
-    invariant out.position() == bits_in(@frames[..done])
-
-    frame.write(edit out)
-  }
-
-  field.finish(out)
 }
 
 pub fn parse(body: [u8], meeting: Meeting, span: Span) -> Block {
   claim never panics
   claim if succeeds { result.span == span and result.is_part_of(meeting) }
+
+  // Any block that was written reads back the same.
   claim every sent: Block {
     if sent.span == span and sent.is_part_of(meeting) and is_body_of(body, sent.frames) {
       succeeds and result == sent

@@ -1,10 +1,12 @@
 // Compresses a meeting, a batch of blocks at a time, so that memory doesn't grow with its length.
 import parallel
+import cursor/low_bits
 import ./allocation
-import ./block { Block, bits_in }
+import ./block { Block }
 import ./budget { Rate }
 import ./container { Chain, Span, block_frames }
 import ./excerpt { Excerpt }
+import ./field
 import ./frame { Frame, Layout }
 import ./leader { Follower }
 import ./meeting { Energy, Length, Meeting }
@@ -15,7 +17,7 @@ const min_batch_blocks = 4
 // Each track's samples for a span of frames, after the samples that its first frame can reach.
 type Batch { span: Span, tracks: List<List<i16>> }
 
-data CodedBlock { span: Span, body: List<u8> }
+data CodedBlock { span: Span, body: List<u8>, frames: ProofOnly<List<Frame>> }
 
 // `read(from, to)` returns those samples of each track, with zeros for any that are before its
 // start or after its end. The file's bytes are passed to `add`.
@@ -50,8 +52,7 @@ pub fn encode<E>(
 
     leaders = batch.leaders(meeting, edit follower)
     coded = parallel.map(span.split(block_frames), part => {
-      block = batch.encode_block(meeting, part, leaders, frame_bytes)
-      CodedBlock { span: block.span, body: block.to_bytes() }
+      batch.encode_block(meeting, part, leaders, frame_bytes)
     })
 
     prove every i, block in coded {
@@ -112,18 +113,23 @@ fn Batch.encode_block(
   span: Span,
   leaders: [Size],
   frame_bytes: Size,
-) -> Block {
+) -> CodedBlock {
   proved require 8 * frame_bytes
     >= Layout(meeting).fewest_bits(meeting.tracks.size, meeting.frame_size())
-  claim result.span == span and result.is_part_of(meeting)
+  claim result.span == span
+
+  // The decoder reads back the very frames that were made.
+  claim block.parse(result.body, meeting, span).frames == result.frames
 
   // A block never takes more than its frames' share.
-  claim bits_in(result.frames) <= 8 * (span.end - span.first) * frame_bytes
+  claim result.body.size <= (span.end - span.first) * frame_bytes
 
   layout = Layout(meeting)
-  var frames = List<Frame>(), spare: Size = 0
+  var out = low_bits.Writer(), spare: Size = 0
+  spec var frames = List<Frame>()
   for number in span.first..span.end {
-    invariant bits_in(frames) + spare == 8 * (number - span.first) * frame_bytes
+    invariant field.written(out) == block.encoding_of(frames)
+    invariant out.position() + spare == 8 * (number - span.first) * frame_bytes
     invariant frames.size == number - span.first and every offset, frame in frames {
       frame.layout == layout and frame.has_sizes(meeting.sizes_in(span.first + offset))
     }
@@ -131,11 +137,17 @@ fn Batch.encode_block(
     leader = leaders[number - @span.first]
     allocated =
       allocation.allocate(@excerpts(meeting, number), leader, layout, spare + 8 * frame_bytes)
+    allocated.frame.write(edit out)
+    spec frames += [allocated.frame]
     spare = allocated.spare
-    frames.push(take allocated.frame)
   }
 
-  Block { span, frames }
+  body = field.finish(out)
+
+  // This is what `block.parse` needs to know of the block that was sent.
+  spec sent = Block { span, frames }
+  prove sent.is_part_of(meeting) and block.is_body_of(body, sent.frames)
+  CodedBlock { span, body, frames: proof_only(frames) }
 }
 
 // What each track has in the frame with this number.
