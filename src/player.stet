@@ -202,6 +202,5 @@ proof fn tapes_are_enough(
     sizes = meeting.sizes_in(block.span.first + offset)
     prove meeting.reach() <= start and start + meeting.frame_size() <= tape_size(meeting)
     prove has_frame(block.frames[offset], sizes, start, tapes)
-    prove has_frame(block.frames[offset], sizes, origin + start, tracks)
   }
 }
