@@ -72,6 +72,21 @@ test "a size that would drop samples is refused" {
   expect parsed(header(8000, 1), unseen: 2 + (1 << 32)) fails :malformed
 }
 
+test "a header that was last written partway through the recording is refused" {
+  expect parsed(header(8000, 2) + to_bytes([5, 6, 7, 8, 9, 10, 11])) fails :malformed
+}
+
+// The start of an RF64 file with one channel, whose ds64 chunk says that it has this many samples.
+fn long_header(length: Length) -> List<u8> {
+  var start = header(8000, 1 << 32)
+  for i, field in [72 + 2 * length, 2 * length, length] { start.store_le64(20 + 8 * i, u64(field)) }
+  start
+}
+
+test "an RF64 file whose recorder left its size at 0 is refused" {
+  expect parsed(long_header(0) + to_bytes([5, 6])) fails :malformed
+}
+
 test "other files are refused" {
   expect parsed("ID3 and then an MP3") fails :not_wav
   expect parsed(header(8000, 2) + to_bytes([5])) fails :cut_short
