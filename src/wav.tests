@@ -1,3 +1,5 @@
+import ./sounds
+
 fn parsed(file: [u8], unseen: Size = 0) -> Wav {
   parse(file.size + unseen, (at, size) => file.slice(at, at + size))
 }
@@ -87,6 +89,49 @@ test "an RF64 file whose recorder left its size at 0 is refused" {
   expect parsed(long_header(0) + to_bytes([5, 6])) fails :malformed
 }
 
+test "whatever sizes its header gives, a file is read whole or refused" (seed: u64, length: u8) {
+  // It ends with sound, since silence after the stated end can't be told from padding.
+  sound = each(sounds.speech(seed, length), sounds.noise(seed, length, 2), sounds.silence(length))
+  samples = sound + [1000]
+  is_long = each(false, true)
+  has_true_total = each(false, true)
+  tags: List<u8> = each([], chunk("LIST", "tags"))
+  for stated in 0..=samples.size {
+    start = if is_long { long_header(stated) } else { header(8000, stated) }
+    var file = start + to_bytes(samples) + tags
+    if has_true_total {
+      file.store_le32(if is_long { 20 } else { 4 }, u32(file.size - 8))
+    }
+
+    if stated == samples.size {
+      expect channels_of(file) == [samples]
+    } else {
+      expect parsed(file) fails :malformed
+    }
+  }
+}
+
+test "a second recording in the same file is refused" {
+  first = header(8000, 2) + to_bytes([5, 6])
+  expect parsed(first + each(first, chunk("data", to_bytes([7, 8])))) fails :malformed
+}
+
+test "tags and padding may follow the samples, even outside the RIFF chunk" {
+  after: List<u8> = each(
+    chunk("cue ", "odd") + chunk("id3 ", "tags"),
+    concat(["TAG", " ".repeat(125)]),
+    concat(["ID3", [4, 0, 0, 0, 0, 0, 4], "tags"]),
+    concat(["APETAGEX", [0xd0, 7, 0, 0]]),
+    List.filled(100_000, u8(0)),
+    [],
+  )
+
+  // An odd size should be padded with a zero, but some recorders write another byte, or none.
+  pad: List<u8> = each([0], [0xff], [])
+  start = concat(["WAVE", chunk("fmt ", fields(1, 1, 24)), "data", [3, 0, 0, 0], [0, 5, 0]])
+  expect channels_of(concat(["RIFF", u32(start.size).le_bytes(), start, pad, after])) == [[5]]
+}
+
 test "other files are refused" {
   expect parsed("ID3 and then an MP3") fails :not_wav
   expect parsed(header(8000, 2) + to_bytes([5])) fails :cut_short
@@ -95,9 +140,9 @@ test "other files are refused" {
   expect parsed(file_of(fields(1, 2, 16), [0, 0])) fails :malformed
 }
 
-test "no damaged byte makes it panic" {
+test "no damaged byte makes it panic, or changes its length" {
   var file = file_of(fields(1, 2, 16), to_bytes([1, 2, 3, 4]))
   file[each(0..file.size)] = each(0, 1, 0xff)
   channels = channels_of(file) catch _ { return }
-  expect channels.size == 2
+  expect channels.map(samples => samples.size) == [2, 2]
 }
