@@ -18,7 +18,7 @@
 ## Other rules
 - Input samples are 16, 24 or 32-bit integers or 32-bit floats, in WAV or RF64 files (not pipes). They're rounded to 16 bits, and tracks are exported at 16 bits. Floats beyond full scale clip, and one that isn't a number is silence.
 - A file holds 1 to 255 tracks, at 1 to 384 kHz.
-- A WAV file that's cut short, or whose recorder left its size at 0, is refused.
+- A WAV file is refused if it's cut short, or has more samples than its header says, as when its recorder died. Only other whole chunks, ID3 or APE tags, and zeros may follow the samples. Those zeros count as padding and not as silence, unless the stated size is 0.
 - The loudest microphone takes the lead at once if it has over three times the leader's energy, and otherwise after being loudest for five frames in a row. Every frame has a leader, so a pause usually stays with the last speaker. A constant offset doesn't count as energy, even in the frame where its track ends.
 - The leader gets two bits per sample before any bits count as spare, or one if that's all the frame has or the second doesn't help. A direct track has at most 16.
 - A tie for spare bits goes to the earlier track. Bits that a frame can't use pass to the next frames in its half second. The file isn't padded, so it may be under the rate.
