@@ -142,6 +142,17 @@ test "decode replaces nothing" with scenarios {
   })
 }
 
+test "a decode that fails keeps its input, even in the staging folder" with scenarios {
+  with_recordings(() => {
+    encode_conversation()
+    cut = (read_file_bytes("m") else panic("it was written"))[..100]
+    write_file("out/huddle-unfinished/m", cut)
+    expect run_command("decode out/huddle-unfinished/m -o out")
+      == refusal(`"out/huddle-unfinished/m": it's cut short`)
+    expect read_file_bytes("out/huddle-unfinished/m") == cut
+  })
+}
+
 test "two decodes into one folder take turns" with scenarios {
   with_recordings(() => {
     encode_conversation()
