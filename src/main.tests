@@ -153,6 +153,21 @@ test "a decode that fails keeps its input, even in the staging folder" with scen
   })
 }
 
+test "no run costs a recording, wherever it's kept and however the run ends" with scenarios {
+  with_recordings(() => {
+    encode_conversation()
+    write_file("cut", (read_file_bytes("m") else panic("it was written"))[..100])
+    folder = each("out", "out/huddle-unfinished", "out/huddle-unfinished/monday")
+    path = "{folder}/{each("mine.wav", "1-anna.wav", "timeline.csv", "huddle-unfinished")}"
+    recording = wav_of([1, 2, 3])
+    write_file(path, recording)
+    for command in ["decode cut -o out", "decode m -o out", "encode bo.wav -r 12 -o {path}"] {
+      _ = run_command(command)
+      expect read_file_bytes(path) == recording
+    }
+  })
+}
+
 test "two decodes into one folder take turns" with scenarios {
   with_recordings(() => {
     encode_conversation()
