@@ -12,28 +12,61 @@ const staging_name = "huddle-unfinished"
 const timeline_name = "timeline.csv"
 const compared_bytes = 1 << 20
 
+// A file's name ends with this until it's moved into place.
+const unfinished = ".unfinished"
+
 pub fn save(take archive: Archive, folder: Path) {
   proved require archive.decoder.blocks_read == 0
 
   // Nothing appears in the folder until all of the input has been decoded.
   claim before io.rename_new(_, _, _) { write_files returned _ }
 
+  // It only writes to files that it has made, and only `remove_unfinished` removes any.
+  claim never uses files except [
+    files.read,
+    io.make_folders,
+    io.lock,
+    io.create_new,
+    io.File.add,
+    io.File.sync,
+    io.rename_new,
+    io.remove_folder_if_empty,
+    remove_unfinished,
+  ]
+
   io.make_folders(folder)
   _lock = io.lock("{folder}/")
   staging: Path = "{folder}/{staging_name}"
-  io.remove_tree(staging)  // A run that was killed may have left it.
   io.make_folders(staging)
   {
+    remove_unfinished(staging)  // A run that was killed may have left some.
     write_files(edit archive, staging)
 
     // The timeline goes last, so a folder that has it is complete.
     publish(track_files(archive.meeting()) + [timeline_name], staging, folder)
   } catch e {
-    as_cleanup(() => io.remove_tree(staging))
+    as_cleanup(() => clear_away(staging))
     fail e
   }
 
-  io.remove_tree(staging)
+  clear_away(staging)
+}
+
+fn staged(name: Str, staging: Path) -> Path {
+  file_name = "{name}{unfinished}"
+  "{staging}/{file_name}"
+}
+
+fn clear_away(staging: Path) {
+  remove_unfinished(staging)
+  _ = io.remove_folder_if_empty(staging)
+}
+
+// Any other file there is someone else's.
+fn remove_unfinished(staging: Path) {
+  for name in io.list_names(staging) {
+    if name.ends_with(unfinished) { io.remove("{staging}/{name}", durable: false) }
+  }
 }
 
 // It replaces nothing, but accepts a file that's already right, so that a second run can finish the
@@ -43,12 +76,12 @@ fn publish(names: [Text], staging: Path, folder: Path) {
   for name in names {
     if not io.exists("{folder}/{name}") {
       missing.push(name)
-    } else if not has_same_bytes(io.open("{staging}/{name}"), "{folder}/{name}") {
+    } else if not has_same_bytes(io.open(staged(name, staging)), "{folder}/{name}") {
       fail io.error("{folder}/{name}", :exists)
     }
   }
 
-  for name in missing { io.rename_new("{staging}/{name}", "{folder}/{name}") }
+  for name in missing { io.rename_new(staged(name, staging), "{folder}/{name}") }
 }
 
 fn has_same_bytes(file: io.File, path: Path) -> Bool {
@@ -73,14 +106,14 @@ fn track_files(meeting: Meeting) -> List<Text> {
   )
 }
 
-fn write_files(edit archive: Archive, folder: Path) {
+fn write_files(edit archive: Archive, staging: Path) {
   proved require archive.decoder.blocks_read == 0
   claim if succeeds { TrackFile.finish.calls.size == archive.meeting().tracks.size }
 
   meeting = archive.meeting()
   var files = List<TrackFile>()
   for i, name in track_files(meeting) {
-    files.push(TrackFile("{folder}/{name}", meeting.sample_rate, meeting.tracks[i].length))
+    files.push(TrackFile(staged(name, staging), meeting.sample_rate, meeting.tracks[i].length))
   }
 
   var player = Player(meeting), timeline = Timeline()
@@ -98,7 +131,14 @@ fn write_files(edit archive: Archive, folder: Path) {
   }
 
   for file in files { file.finish() }
-  io.save("{folder}/{timeline_name}", timeline.csv(meeting))
+  write_text(staged(timeline_name, staging), timeline.csv(meeting))
+}
+
+// If it's killed, `io.save` leaves a file whose name `remove_unfinished` wouldn't know.
+fn write_text(path: Path, text: Str) {
+  file = io.create_new(path, replacing: none)
+  file.add(text)
+  file.sync()
 }
 
 fn add_samples(tracks: [List<i16>], edit files: [TrackFile]) {

@@ -168,6 +168,15 @@ test "no run costs a recording, wherever it's kept and however the run ends" wit
   })
 }
 
+test "decode clears away what a killed decode of another file left" with scenarios {
+  with_recordings(() => {
+    encode_conversation()
+    write_file("out/huddle-unfinished/1-cy.wav.unfinished", "RIFF")
+    expect run_command("decode m -o out") == CommandResult {}
+    expect exported() == ["1-anna.wav", "2-bo.wav", "timeline.csv"]
+  })
+}
+
 test "two decodes into one folder take turns" with scenarios {
   with_recordings(() => {
     encode_conversation()
