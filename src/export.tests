@@ -18,3 +18,30 @@ fn syncs_to_export(tracks: Size) -> Int {
 }
 
 test "255 tracks don't wait for the disk a thousand times" { expect syncs_to_export(255) < 300 }
+
+test "each track waits for the disk once" {
+  tracks = each(2..10)
+  expect syncs_to_export(tracks) - syncs_to_export(1) == tracks - 1
+}
+
+test "after a power cut, any track that's in place is whole, and a timeline has every track" {
+  store_meeting(2)
+  save(archive.open("m"), "whole")
+  Disk.power_loss_after = each(0..40)
+  has_succeeded = {
+    save(archive.open("m"), "out")
+    true
+  } catch _ {
+    false
+  }
+
+  Disk.restart(each(0..10))
+
+  has_timeline = io.exists("out/timeline.csv")
+  expect has_timeline or not has_succeeded
+  for name in ["1-seat.wav", "2-seat.wav", "timeline.csv"] {
+    if has_timeline or io.exists("out/{name}") {
+      expect io.read("out/{name}") == io.read("whole/{name}")
+    }
+  }
+}
