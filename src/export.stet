@@ -30,6 +30,7 @@ pub fn save(take archive: Archive, folder: Path) {
     io.File.add,
     io.File.sync,
     io.rename_new,
+    io.sync,
     io.remove_folder_if_empty,
     remove_unfinished,
   ]
@@ -81,7 +82,13 @@ fn publish(names: [Text], staging: Path, folder: Path) {
     }
   }
 
-  for name in missing { io.rename_new(staged(name, staging), "{folder}/{name}") }
+  // The files' bytes are synced already. Their names are synced together, the tracks' first.
+  for name in missing {
+    if name == timeline_name { io.sync(folder) }
+    io.rename_new(staged(name, staging), "{folder}/{name}", durable: false)
+  }
+
+  io.sync(folder)
 }
 
 fn has_same_bytes(file: io.File, path: Path) -> Bool {
