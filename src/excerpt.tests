@@ -30,6 +30,12 @@ test "it finds the exact delay at 32, 44.1, 48 and 96 kHz, where it starts rough
   }
 }
 
+test "at 48 kHz, it finds the delay of a sound near 3 kHz" {
+  source = sounds.ringing(1, 768 + 960, 3.0 / 48.0, 0.97)
+  expect fit_of(sounds.heard(source, 121, 0.5), source, 768).echo
+    == Echo { source: 0, delay: 121, gain: 128 }
+}
+
 // The plain version returns the best gain at one delay, and the error that it leaves.
 fn plain_fit(target: [i16], delayed: [i16]) -> (F64, F64) {
   shared = List.filled_by(target.size, i => Int(target[i]) * delayed[i]).sum()

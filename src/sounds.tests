@@ -18,8 +18,24 @@ pub fn speech(seed: u64, size: Size, peak: F64 = 8000.0) -> List<i16> {
     wave.push(last)
   }
 
+  scaled(wave, peak)
+}
+
+fn scaled(wave: [F64], peak: F64) -> List<i16> {
   highest = wave.map(value => value.abs()).max() else return []
   wave.map(value => clipped(value * peak / highest))
+}
+
+// Noise around one pitch, which is a share of the sample rate. It's a hiss, or a whistle if
+// `sharpness` is near 1.
+pub fn ringing(seed: u64, size: Size, pitch: F64, sharpness: F64) -> List<i16> {
+  ring = 2.0 * sharpness * (tau * pitch).cos()
+  var wave = noise(seed, size, 1000).map(sample => F64(sample))
+  for _ in 0..2 {
+    for i in 2..size { wave[i] += ring * wave[i - 1] - sharpness * sharpness * wave[i - 2] }
+  }
+
+  scaled(wave, 8000.0)
 }
 
 pub fn noise(seed: u64, size: Size, peak: Int) -> List<i16> {
