@@ -1,3 +1,5 @@
+import random
+import ./meeting { Meeting, SampleRate, Track }
 import ./sounds
 
 // Fits the frame that follows the first `reach` samples.
@@ -39,7 +41,12 @@ test "at 48 kHz, it finds the delay of a sound near 3 kHz" {
 // The plain version returns the best gain at one delay, and the error that it leaves.
 fn plain_fit(target: [i16], delayed: [i16]) -> (F64, F64) {
   shared = List.filled_by(target.size, i => Int(target[i]) * delayed[i]).sum()
-  gain = (F64(shared) / F64(sounds.energy(delayed))).clamp(-1.0, 1.0)
+  gain = if shared == 0 {
+    0.0
+  } else {
+    (F64(shared) / F64(sounds.energy(delayed))).clamp(-1.0, 1.0)
+  }
+
   (gain, List.filled_by(target.size, i => (F64(target[i]) - gain * F64(delayed[i])).powi(2)).sum())
 }
 
@@ -51,6 +58,26 @@ test "with a second speaker, it finds what a plain search does" {
   expect found.echo.delay == fits.find_min_by(((_, error)) => error)
   expect F64(found.echo.gain) == (256.0 * fits[found.echo.delay].0).round()
   expect found.unexplained == error_of(found.echo, target, source, 70)
+}
+
+test "at any sample rate and pitch, the delay that's found is as good as the true one" (
+  seed: u64,
+  any_rate: SampleRate,
+) {
+  sample_rate = each(32_000, 44_100, 48_000, 96_000, any_rate)
+  table = Meeting { sample_rate, tracks: [Track { name: "seat", length: 1 }] }
+  (reach, full) = (table.reach(), table.frame_size())
+  var rng = random.new(seed)
+  size = each(full, rng.between(1, full), rng.between(1, 20))
+  source = sounds.ringing(seed, reach + full, 0.5 * rng.float().powi(2), 1.0 - rng.float().powi(3))
+  delay = rng.below(reach)
+  target = sounds.heard(source[..reach + size], delay, 1.8 * rng.float() - 0.9)
+  padded = target + sounds.silence(full - size)
+  found = Excerpt(padded, reach, size).fit(Excerpt(source, reach, full), 0).echo.delay
+
+  // The search can't tell delays apart by less than the rounding of the samples, or of its sums.
+  errors = [found, delay].map(at => plain_fit(target[reach..], source[reach - at..][..size]).1)
+  expect errors[0] <= errors[1] + F64(size) + 1e-4 * F64(sounds.energy(target[reach..]))
 }
 
 test "silence explains nothing, and a copy is never turned up" {
