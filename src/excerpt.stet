@@ -8,9 +8,13 @@ import ./meeting { Energy, FrameSize, TrackIndex }
 // How many delays are tried side by side.
 const lanes = 64
 
-// With at least twice this many delays to try, as from 32 kHz up, the search starts on a thinned
-// signal. That keeps its cost from growing with the square of the sample rate.
-const rough_delays = 256
+// Every delay is tried, but on only one of the frame's samples for each this many delays: every
+// second one at 32 kHz, and every third at 48. That keeps the cost from growing with the square of
+// the sample rate. Skipping delays would miss the true one, and find one that's a period away.
+const delays_per_stride = 256
+
+// A frame that would be left with fewer samples than this, as its track ends, is tried on them all.
+const min_thinned_size = 64
 
 pub type Excerpt {
   // The frame starts at `reach`, after the samples that a copy may look back on.
@@ -19,14 +23,15 @@ pub type Excerpt {
 
   // How many of the frame's samples the track really has. The others are zeros.
   pub readonly size: FrameSize,
-  exact: Signal,
-  rough: Signal?,
+  signal: Signal,
 }
-  claim ladder.lead_in <= @reach and @exact.reach == @reach
+  claim ladder.lead_in <= @reach and @signal.reach == @reach
 
-// Samples in the form that the search needs. `energies[i]` is the energy of the first i values, and
-// the values end with a row of zeros, so that the last row of delays can overhang.
-type Signal { values: List<F32>, energies: List<F64>, reach: Size, size: Size }
+// Samples in the form that the search needs. `energies[i]` is the energy of every `stride`th value,
+// going back from `i - stride`. The values end with a row of zeros, so that the last row of delays
+// can overhang.
+type Signal { values: List<F32>, energies: List<F64>, reach: Size, size: Size, stride: Stride }
+type Stride = FrameSize where it >= 1
 
 // `explained` is how much of the target's energy the copy accounts for.
 data Match { delay: Size = 0, gain: F64 = 0.0, explained: F64 = 0.0 }
@@ -37,17 +42,14 @@ pub fn Excerpt.new(samples: [i16], reach: FrameSize, size: FrameSize) -> Excerpt
   require ladder.lead_in <= reach, reach + size <= samples.size
   claim result.size == size and result.reach == reach
 
-  stride = reach / rough_delays
-  exact = Signal(to_floats(samples), reach, size)
-  rough = if stride >= 2 { exact.thinned(stride) } else { none }
-  Excerpt { samples, reach, size, exact, rough }
+  Excerpt { samples, reach, size, signal: Signal(to_floats(samples), reach, size) }
 }
 
 // The frame's samples, after the lead-in that direct coding needs.
 pub fn Excerpt.with_lead_in(self) -> [F32] {
   claim result.size == @size + ladder.lead_in
 
-  @exact.values[@reach - ladder.lead_in..@reach + @size]
+  @signal.values[@reach - ladder.lead_in..@reach + @size]
 }
 
 // The energy of what the copy misses, if it's made from the source's original samples. The noise
@@ -72,23 +74,10 @@ pub fn Excerpt.fit(self, source: Excerpt, index: TrackIndex) -> Fit {
   claim result.echo.source == index and result.echo.delay < @reach
   claim result.unexplained == @unexplained_by(source, result.echo)
 
-  found = @search(source)
+  found = @signal.search(source.signal)
   echo = Echo { source: index, delay: found.delay, gain: to_gain(found.gain) }
   delayed = source.samples[source.reach - echo.delay..][..@size]
   Fit { echo, unexplained: squared_error(@samples[@reach..][..@size], delayed, echo.gain) }
-}
-
-fn Excerpt.search(self, source: Excerpt) -> Match {
-  require source.reach == @reach
-  claim result.delay < @reach
-
-  if @rough is some(rough) and source.rough is some(rough_source) {
-    stride = @reach / rough_delays
-    near = rough.search_all(rough_source).delay * stride
-    @exact.search_between(source.exact, max(near - stride, 0), min(near + 2 * stride, @reach))
-  } else {
-    @exact.search_all(source.exact)
-  }
 }
 
 // Returns the nearest gain that the format has.
@@ -116,76 +105,100 @@ simd fn to_floats(samples: [i16]) -> List<F32> {
   values
 }
 
-fn Signal.new(take values: List<F32>, reach: Size, size: Size) -> Signal {
-  var energies = List.filled(values.size + 1, 0.0), total = 0.0
-  for i, value in values {
-    total += F64(value) * F64(value)
-    energies[i + 1] = total
+fn Signal.new(take values: List<F32>, reach: FrameSize, size: Size) -> Signal {
+  stride = max(reach / delays_per_stride, 1)
+  var energies = List.filled(values.size + stride, 0.0)
+  for phase in 0..stride {
+    var total = 0.0
+    for i in phase..values.size by stride {
+      total += F64(values[i]) * F64(values[i])
+      energies[i + stride] = total
+    }
   }
 
   values.grow_by(lanes, 0.0)
-  Signal { values, energies, reach, size }
-}
-
-// Sums each run of `stride` samples, which also weakens the high tones that thinning folds down.
-fn Signal.thinned(self, stride: Size) -> Signal {
-  // Zeros in front let the rough delays go as far as the longest exact one.
-  reach = @reach.ceil_div(stride) + 1
-  zeros = reach - @reach / stride
-  runs = @values[@reach % stride..@values.size - lanes]
-  var sums = List.filled(zeros + runs.size / stride, F32(0))
-  for i in 0..sums.size - zeros { sums[zeros + i] = runs[i * stride..][..stride].sum() }
-  Signal(sums, reach, @size / stride)
+  Signal { values, energies, reach, size, stride }
 }
 
 fn Signal.delayed(self, delay: Size, size: Size) -> [F32] { @values[@reach - delay..][..size] }
 
-simd fn Signal.search_all(self, source: Signal) -> Match {
+// The energy of `count` values that are a stride apart.
+inline fn Signal.thinned_energy(self, start: Size, count: Size) -> F64 {
+  @energies[start + count * @stride] - @energies[start]
+}
+
+// The energy of every `stride`th value of `delayed(delay, size)`, from the one at `phase`.
+fn Signal.phase_energy(self, delay: Size, size: Size, phase: Size) -> F64 {
+  @thinned_energy(@reach - delay + phase, (size - phase).ceil_div(@stride))
+}
+
+fn Signal.search(self, source: Signal) -> Match {
   claim result.delay < max(source.reach, 1)
 
-  target = @delayed(0, @size)
+  if @size == 0 { return Match {} }
+  if @stride == 1 { return @search_thinned(source, 0) }
+  if @size < min_thinned_size * @stride { return @search_between(source, 0, source.reach) }
+
+  // A click or a high tone could fall between the samples of any other phase.
+  loudest = List
+      .filled_by(@stride, phase => @phase_energy(0, @size, phase))
+      .find_max_by(energy => energy)
+    else panic("there is a phase")
+  near = @search_thinned(source, loudest).delay
+  @search_between(source, max(near - @stride, 0), min(near + @stride + 1, source.reach))
+}
+
+// Tries every delay, on every `stride`th sample from the one at `phase`.
+simd fn Signal.search_thinned(self, source: Signal, phase: Size) -> Match {
+  claim result.delay < max(source.reach, 1)
+
+  target = @delayed(0, @size)[phase..]
+  count = target.size.ceil_div(@stride)
   var best = Match {}
 
   // Going back from the latest start in the source gives a tie to the shortest delay.
   for row in reverse 0..source.reach.ceil_div(lanes) {
     first = 1 + row * lanes
-    products = correlate(target, source.values[first..][..target.size + lanes])
+    products = correlate(target, source.values[first + phase..][..target.size + lanes], @stride)
     for k in reverse 0..min(lanes, source.reach + 1 - first) {
-      best.consider(source, source.reach - first - k, target.size, products[k])
+      energy = source.thinned_energy(first + k + phase, count)
+      best.consider(source.reach - first - k, products[k], energy)
     }
   }
 
   best
 }
 
+// Tries these delays on all of the samples.
 simd fn Signal.search_between(self, source: Signal, low: Size, high: Size) -> Match {
   claim result.delay < max(high, 1)
 
   var best = Match {}
   for delay in low..high {
-    best.consider(source, delay, @size, math.dot(@delayed(0, @size), source.delayed(delay, @size)))
+    var energy = 0.0
+    for phase in 0..min(@stride, @size) { energy += source.phase_energy(delay, @size, phase) }
+    best.consider(delay, math.dot(@delayed(0, @size), source.delayed(delay, @size)), energy)
   }
 
   best
 }
 
-// Returns the target's dot product with the source at each of its first starts.
-inline fn correlate(target: [F32], source: [F32]) -> [F32; lanes] {
+// Returns the dot product of the target's every `stride`th value with the source, at each of the
+// source's first starts.
+inline fn correlate(target: [F32], source: [F32], stride: Stride) -> [F32; lanes] {
   require source.size == target.size + lanes
 
   var sums = [F32(0); lanes]
-  for i, value in target {
-    for k in 0..lanes { sums[k] = value.mul_add(source[i + k], sums[k]) }
+  for i in 0..target.size by stride {
+    for k in 0..lanes { sums[k] = target[i].mul_add(source[i + k], sums[k]) }
   }
 
   sums
 }
 
 // Takes this delay if it explains more. `product` is the target's dot product with the source
-// there.
-inline fn Match.consider(edit self, source: Signal, delay: Size, size: Size, product: F32) {
-  start = source.reach - delay
-  energy = source.energies[start + size] - source.energies[start]
+// there, and `energy` is the source's.
+inline fn Match.consider(edit self, delay: Size, product: F32, energy: F64) {
   shared = F64(product)
 
   // Most delays lose at any gain, which takes no division to see.

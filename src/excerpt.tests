@@ -38,6 +38,14 @@ test "at 48 kHz, it finds the delay of a sound near 3 kHz" {
     == Echo { source: 0, delay: 121, gain: 128 }
 }
 
+test "it finds the delay of a click, whichever sample that falls on" {
+  var source = sounds.silence(768 + 960)
+  source[768 + each(0..3)] = 9000
+  delay = each(120..123)
+  expect fit_of(sounds.heard(source, delay, 0.5), source, 768).echo
+    == Echo { source: 0, delay, gain: 128 }
+}
+
 // The plain version returns the best gain at one delay, and the error that it leaves.
 fn plain_fit(target: [i16], delayed: [i16]) -> (F64, F64) {
   shared = List.filled_by(target.size, i => Int(target[i]) * delayed[i]).sum()

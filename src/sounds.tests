@@ -32,7 +32,9 @@ pub fn ringing(seed: u64, size: Size, pitch: F64, sharpness: F64) -> List<i16> {
   ring = 2.0 * sharpness * (tau * pitch).cos()
   var wave = noise(seed, size, 1000).map(sample => F64(sample))
   for _ in 0..2 {
-    for i in 2..size { wave[i] += ring * wave[i - 1] - sharpness * sharpness * wave[i - 2] }
+    for i in 2..size {
+      wave[i] += ring * wave[i - 1] - sharpness * sharpness * wave[i - 2]
+    }
   }
 
   scaled(wave, 8000.0)
