@@ -1,4 +1,5 @@
 // These tests run the real main on a simulated machine.
+import sim
 import server/scenarios {
   CommandResult, check_all_or_nothing, check_concurrent, main_host, read_file, read_file_bytes,
   run_command, start_command, write_file,
@@ -70,6 +71,27 @@ test "encode replaces its own kind of file, but never a recording" with scenario
     expect run_command("encode {each("anna.wav", "bo.wav")} -r 12 -o bo.wav")
       == refusal(`"bo.wav": it exists, and isn't a huddle file, so it was left alone`)
     expect read_file_bytes("bo.wav") == wav_of(conversation()[1])
+  })
+}
+
+// Another program saves a recording as encode's output, just before encode's file operation with
+// this number. It returns whether the recording is kept, or none if encode had finished by then.
+fn keeps_recording_saved_at(operation: Size) -> Bool? {
+  (path, recording) = ("m-{operation}", wav_of([1, 2, 3]))
+  (_, saved) = sim.pause_at_file_operation(
+    operation,
+    1m,
+    () => run_command("encode anna.wav bo.wav -r 12 -o {path}"),
+    _ => write_file(path, recording),
+  )
+
+  if saved is none { return none }
+  read_file_bytes(path) == recording
+}
+
+test "encode keeps a recording that's saved as its output while it works" with scenarios {
+  with_recordings(() => {
+    expect keeps_recording_saved_at(18) == true  // It's reading the samples then.
   })
 }
 
