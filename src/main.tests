@@ -95,6 +95,17 @@ test "encode keeps a recording that's saved as its output while it works" with s
   })
 }
 
+test "only the last steps of a save can replace a recording that has just arrived" with scenarios {
+  with_recordings(() => {
+    var kept = List<Bool>()
+    while keeps_recording_saved_at(kept.size + 1) is some(is_kept) { kept.push(is_kept) }
+
+    // Those are the write of its buffer, its sync and its rename, which can't check what it
+    // replaces.
+    expect kept.count(is_kept => not is_kept) <= 3
+  })
+}
+
 test "whatever fails, encode leaves a whole file or none" with scenarios {
   with_recordings(() => check_all_or_nothing("encode anna.wav bo.wav -r 12 -o m"))
 }
