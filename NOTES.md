@@ -25,6 +25,6 @@
 - A delay is under 16 ms and never negative. A gain is under 1, and is negative for a microphone of opposite polarity.
 - A copy refers to whichever of its frame's first eight direct tracks explains it best, which needn't be the leader.
 - A track is named after its file, with the channel's number if the file has several. A name keeps 100 bytes, and spaces and ASCII punctuation other than `-` and `.` become `_`.
-- encode replaces only an empty file or another .huddle file. decode replaces nothing, but accepts a file that already has the right bytes.
+- encode replaces only an empty file or another .huddle file. It looks before it starts and when it has encoded everything, so only a file that arrives during the save's last write and sync goes unseen. decode replaces nothing, but accepts a file that already has the right bytes.
 - A damaged .huddle file exports nothing, not even its undamaged part.
 - decode puts timeline.csv in place last. If it's killed, it may leave a `huddle-unfinished` folder or some of the tracks, and running it again finishes the job. The only files that it removes are those in that folder whose names end in `.unfinished`.

@@ -39,14 +39,18 @@ fn encode(inputs: [Path], rate: Rate, out: Path) {
   claim before io.save_with(path, _, _) { may_replace(path) returned true }
 
   table = microphones.open(inputs)
-  if not may_replace(out) {
-    fail error.other("{out}: it exists, and isn't a huddle file, so it was left alone")
-  }
+  if not may_replace(out) { fail left_alone(out) }
 
-  io.save_with(
-    out,
-    add => encoder.encode(table.meeting, rate, (from, to) => table.read(from, to), add),
-  )
+  io.save_with(out, add => {
+    encoder.encode(table.meeting, rate, (from, to) => table.read(from, to), add)
+
+    // Another program may have put a file there meanwhile.
+    if not may_replace(out) { fail left_alone(out) }
+  })
+}
+
+fn left_alone(path: Path) -> error.Error {
+  error.other("{path}: it exists, and isn't a huddle file, so it was left alone")
 }
 
 // A slip such as `--out *.wav` mustn't cost anyone a recording.
