@@ -45,3 +45,11 @@ test "after a power cut, any track that's in place is whole, and a timeline has 
     }
   }
 }
+
+test "a file that differs in one byte isn't taken for the exported one" {
+  var bytes = List.filled(compared_bytes + 2, u8(7))
+  for name in ["ours", "same"] { io.save("./{name}", bytes) }
+  bytes[each(0, compared_bytes - 1, compared_bytes, compared_bytes + 1)] = 8
+  io.save("other", bytes)
+  expect has_same_bytes(io.open("ours"), "same") and not has_same_bytes(io.open("ours"), "other")
+}

@@ -74,6 +74,16 @@ test "encode replaces its own kind of file, but never a recording" with scenario
   })
 }
 
+test "encode replaces an empty file, but no other file that's too short to be its own"
+    with scenarios {
+  with_recordings(() => {
+    start = container.signature[..each(0..container.signature.size)]
+    write_file("m", start)
+    expect run_command("encode bo.wav -r 12 -o m").exit_code == if start == "" { 0 } else { 1 }
+    expect (read_file_bytes("m") == start.bytes) == (start != "")
+  })
+}
+
 // Another program saves a recording as encode's output, just before encode's file operation with
 // this number. It returns whether the recording is kept, or none if encode had finished by then.
 fn keeps_recording_saved_at(operation: Size) -> Bool? {
