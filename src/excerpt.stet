@@ -8,10 +8,13 @@ import ./meeting { Energy, FrameSize, TrackIndex }
 // How many delays are tried side by side.
 const lanes = 64
 
-// Every delay is tried, but on only one of the frame's samples for each this many delays: every
-// second one at 32 kHz, and every third at 48. That keeps the cost from growing with the square of
-// the sample rate. Skipping delays would miss the true one, and find one that's a period away.
-const delays_per_stride = 256
+// With this many delays to try, as from 32 kHz up, they're first tried on just some of the frame's
+// samples. That keeps the cost from growing with the square of the sample rate. Skipping delays
+// instead would miss the true one, and find one that's a period away.
+const many_delays = 512
+
+// About how many samples that leaves.
+const thinned_size = 160
 
 // A frame that would be left with fewer samples than this, as its track ends, is tried on them all.
 const min_thinned_size = 64
@@ -106,7 +109,7 @@ simd fn to_floats(samples: [i16]) -> List<F32> {
 }
 
 fn Signal.new(take values: List<F32>, reach: FrameSize, size: Size) -> Signal {
-  stride = max(reach / delays_per_stride, 1)
+  stride = if reach < many_delays { 1 } else { max((values.size - reach) / thinned_size, 1) }
   var energies = List.filled(values.size + stride, 0.0)
   for phase in 0..stride {
     var total = 0.0
@@ -133,6 +136,7 @@ fn Signal.phase_energy(self, delay: Size, size: Size, phase: Size) -> F64 {
 }
 
 fn Signal.search(self, source: Signal) -> Match {
+  require source.stride == @stride
   claim result.delay < max(source.reach, 1)
 
   if @size == 0 { return Match {} }
@@ -145,7 +149,7 @@ fn Signal.search(self, source: Signal) -> Match {
       .find_max_by(energy => energy)
     else panic("there is a phase")
   near = @search_thinned(source, loudest).delay
-  @search_between(source, max(near - @stride, 0), min(near + @stride + 1, source.reach))
+  @search_between(source, max(near - @stride / 2, 0), min(near + @stride / 2 + 1, source.reach))
 }
 
 // Tries every delay, on every `stride`th sample from the one at `phase`.
