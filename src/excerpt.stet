@@ -144,10 +144,8 @@ fn Signal.search(self, source: Signal) -> Match {
   if @size < min_thinned_size * @stride { return @search_between(source, 0, source.reach) }
 
   // A click or a high tone could fall between the samples of any other phase.
-  loudest = List
-      .filled_by(@stride, phase => @phase_energy(0, @size, phase))
-      .find_max_by(energy => energy)
-    else panic("there is a phase")
+  energies = List.filled_by(@stride, phase => @phase_energy(0, @size, phase))
+  loudest = energies.find_max_by(energy => energy) else panic("there is a phase")
   near = @search_thinned(source, loudest).delay
   @search_between(source, max(near - @stride / 2, 0), min(near + @stride / 2 + 1, source.reach))
 }
