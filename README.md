@@ -25,7 +25,7 @@ It exits with 1 if the work fails, and with 2 for a wrong command line.
 
 On the demo, 96 kbit/s is a sixteenth of the WAV files' size. Each speaker's own track has a signal-to-noise ratio of 33 to 45 dB while they speak, and the listeners' tracks 17 to 20 dB. A copy has no room echo or noise of its own, so expect less for listeners in a lively room. It has only been tried on made-up speech.
 
-On four cores, an hour of six tracks at 48 kHz takes 11 seconds to encode and 4 to decode, in under 30 MB of memory. Even 255 tracks of unrelated noise beat playback at 48 kHz, though not at 384 kHz.
+On four cores, an hour of six tracks at 48 kHz takes under 20 seconds to encode and under 10 to decode, in about 30 MB of memory. Even 255 tracks of unrelated noise beat playback at 48 kHz. Encoding such noise can fall behind from about 255 tracks at 96 kHz, or 64 at 384 kHz.
 
 The format is described at the top of src/container.stet and src/frame.stet.
 
@@ -36,7 +36,7 @@ The rules are those in NOTES.md. Unless it says otherwise, a proof is about runs
 **Length and alignment**
 - The blocks that encode writes, and those that decode reads, cover each frame once and in order. The frames cover each track's samples once.
 - decode finishes a WAV file for every track, and only after giving it exactly as many samples as the .huddle file's header says. The bytes of both files' headers, and of the samples, are only tested.
-- A frame is played at the same place in every track. A copy's sample is its gain times its source's decoded sample from exactly `delay` before, rounded, even if that was in an earlier block. That the encoder takes each frame from the right place in its inputs, and finds the right delay, is only tested.
+- A frame is played at the same place in every track. A copy's sample is its gain times its source's decoded sample from exactly `delay` before, rounded, even if that was in an earlier block. That the encoder finds each input's whole length, takes each frame from the right place in it, and finds the right delay, is only tested. From 32 kHz up, delays are first compared on about 160 of a frame's samples, so a track that isn't a clean copy may not get the very best.
 
 **Copies**
 - In every frame that the encoder makes or the decoder accepts, the leader is coded directly, and so is the source of every copy.
@@ -44,7 +44,7 @@ The rules are those in NOTES.md. Unless it says otherwise, a proof is about runs
 - A gain never makes a sample louder, so a copy can't clip. Nor does it make an error in its source larger.
 
 **The rate**
-- All the bytes that encode hands over to be saved fit the rate, header and checksums included. They're counted in `hand_over`, and the proof wouldn't see code that went round that. Saving them is only tested.
+- All the bytes that encode hands over to be saved fit the rate, header and checksums included. They're counted in `hand_over`, and the proof wouldn't see code that went round that. Saving them, and passing on the rate that you typed, are only tested.
 - A rate is refused exactly when it can't pay for the header, the checksums and, in every frame, a full frame of a one-bit leader and its copies. The lowest rate that the refusal names is only tested.
 
 **Spare bits**
@@ -56,7 +56,8 @@ The rules are those in NOTES.md. Unless it says otherwise, a proof is about runs
 
 **Damage and failures**
 - No bytes can crash the parsing of a .huddle file's header or of its frames. Unwrapping them, playing forged frames and reading damaged WAV files are only tested.
-- decode moves no file into place until it has finished writing all of them, and encode saves only where its check of the existing file allows it.
+- decode moves no file into place until it has finished writing all of them, and replaces none. That it removes only unfinished files is only tested.
+- encode begins a save only where its check of the existing file allows it. What that check allows, and its second look at the end, are only tested.
 
 `stet prove` lists `ladder_figure` as assumed: the trial coding isn't proved never to panic.
 
