@@ -1,4 +1,5 @@
 // These tests run the real main on a simulated machine.
+import crc
 import sim
 import server/scenarios {
   CommandResult, check_all_or_nothing, check_concurrent, main_host, read_file, read_file_bytes,
@@ -253,5 +254,47 @@ test "a reader that goes away ends inspect with 141" with scenarios {
     process = start_command("inspect m")
     process.close_output()
     expect process.wait_for_exit(1m) == 141
+  })
+}
+
+// Three seats at 1050 Hz. Bo's microphone is turned up, and Cy sits by a fan and says nothing.
+fn with_trial(scene: fn()) {
+  (quiet, anna, bo) = ([2, 4, 10], [20, 24, 12], [8, 30, 11])
+  script = [
+    (10, quiet),
+    (50, anna),
+    (24, quiet),
+    (26, anna),
+    (25, quiet),
+    (10, bo),
+    (36, anna),
+    (150, quiet),
+    (30, anna),
+    (40, bo),
+    (8, quiet),
+  ]
+
+  scenarios.run(main, autostart: false, () => {
+    for track, name in ["anna", "bo", "cy"] {
+      heights = script.flat_map(((frames, row)) => List.filled(frames, row[track]))
+      write_file("{name}.wav", wav_of(sounds.buzz(heights, 21), 1050))
+    }
+
+    scene()
+  })
+}
+
+fn encode_trial(options: Str) {
+  expect run_command("encode anna.wav bo.wav cy.wav --out m {options}") == CommandResult {}
+}
+
+// The sizes and checksums are of the files that the build before `--speech` wrote.
+test "a plain encoding has the bytes that it always had" with scenarios {
+  with_trial(() => {
+    (rate, size, checksum) =
+      each((9, 9170, 0x6e2e_3f8e), (24, 24_301, 0xccad_03a4), (60, 27_645, 0x5355_212e))
+    encode_trial("--rate {rate}")
+    file = read_file_bytes("m") else panic("it was written")
+    expect file.size == size and crc.crc32(0, file) == checksum
   })
 }
