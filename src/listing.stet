@@ -10,7 +10,7 @@ pub const heading = "start,track,role,bits,source,delay,gain\n"
 pub fn rows_of(block: Block, meeting: Meeting) -> Text {
   var rows = ""
   for offset, frame in block.frames {
-    start = timeline.seconds_at(block.span.first + offset, meeting)
+    start = timeline.seconds(timeline.time_at(block.span.first + offset, meeting))
     for track, role in frame.roles {
       rows.add("{start},{track + 1},{cells_of(role, track == frame.leader)}\n")
     }

@@ -1,32 +1,54 @@
-// Who led when, as CSV with a row for each turn.
+// Who led when, as a row for each run of frames that have the same leader.
 import ./meeting { Length, Meeting }
 
-pub type Timeline { turns: List<Turn> = [] }
+pub type Timeline { runs: List<Run> = [] }
 
-// One track's lead, which lasts from the end of the turn before up to this frame.
-data Turn { leader: Size, end: Length }
+// One track's lead, which lasts from the end of the run before up to this frame.
+data Run { seat: Size, end: Length }
+
+pub type Milliseconds = Size
+
+// A run, with its times as they're printed.
+pub data Row { seat: Size, start: Milliseconds, end: Milliseconds } where start <= end
+
+pub fn Row.length(self) -> Milliseconds { @end - @start }
 
 pub fn Timeline.new() -> Timeline { Timeline {} }
 
-pub fn Timeline.add_frame(edit self, leader: Size) {
-  last = @turns.last() else Turn { leader, end: 0 }
-  if last.leader == leader { _ = @turns.pop() }
-  @turns.push(Turn { leader, end: last.end + 1 })
+pub fn Timeline.add_frame(edit self, seat: Size) {
+  last = @runs.last() else Run { seat, end: 0 }
+  if last.seat == seat { _ = @runs.pop() }
+  @runs.push(Run { seat, end: last.end + 1 })
+}
+
+pub fn Timeline.rows(self, meeting: Meeting) -> List<Row> {
+  var rows = List<Row>(), start: Milliseconds = 0
+  for run in @runs {
+    end = time_at(run.end, meeting)
+    rows.push(Row { seat: run.seat, start, end })
+    start = end
+  }
+
+  rows
 }
 
 pub fn Timeline.csv(self, meeting: Meeting) -> Text {
-  var text = "start,end,track,name\n", start: Length = 0
-  for turn in @turns {
-    text.add("{seconds_at(start, meeting)},{seconds_at(turn.end, meeting)},")
-    text.add("{turn.leader + 1},{meeting.tracks[turn.leader].name}\n")
-    start = turn.end
+  var text = "start,end,track,name\n"
+  for row in @rows(meeting) {
+    text.add("{seconds(row.start)},{seconds(row.end)},{seat_cells(row.seat, meeting)}\n")
   }
 
   text
 }
 
-// When a frame starts, rounded up to a millisecond. The last frame ends with the longest track.
-pub fn seconds_at(frame: Length, meeting: Meeting) -> Text {
-  ms = (1000 * min(frame * meeting.frame_size(), meeting.length())).ceil_div(meeting.sample_rate)
-  "{ms / 1000}.{(ms % 1000).zero_pad(3)}"
+// The cells under `track,name`.
+pub fn seat_cells(track: Size, meeting: Meeting) -> Text {
+  "{track + 1},{meeting.tracks[track].name}"
 }
+
+// When a frame starts, rounded up to a millisecond. The last frame ends with the longest track.
+pub fn time_at(frame: Length, meeting: Meeting) -> Milliseconds {
+  (1000 * min(frame * meeting.frame_size(), meeting.length())).ceil_div(meeting.sample_rate)
+}
+
+pub fn seconds(time: Milliseconds) -> Text { "{time / 1000}.{(time % 1000).zero_pad(3)}" }
