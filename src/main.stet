@@ -11,6 +11,8 @@ import ./encoder
 import ./export
 import ./listing
 import ./microphones
+import ./talk
+import ./timeline { Timeline }
 
 // Compresses a table of microphones by following whoever is speaking.
 data Options { command: Command }
@@ -19,6 +21,7 @@ type Command =
   | encode(wav: Files, Encode)      // compress WAV files, in which each channel is a microphone
   | decode(file: cli.File, Decode)  // export separate tracks, and a timeline of leaders
   | inspect(file: cli.File)         // print how each track is stored in each frame, as CSV
+  | talk(file: cli.File)            // print how long each seat spoke, and in how many turns, as CSV
 
 type Files = List<cli.File> where it.size > 0
 
@@ -69,12 +72,23 @@ fn inspect(path: Path) {
   })
 }
 
+// Nothing is printed until the whole file has been checked.
+fn print_talk_time(path: Path) {
+  var opened = archive.open(path), timeline = Timeline()
+  while opened.next_block() is some(block) {
+    for frame in block.frames { timeline.add_frame(frame.leader) }
+  }
+
+  io.write_stdout(talk.csv(timeline.rows(opened.meeting()), opened.meeting()))
+}
+
 fn run(command: Command) {
   match command {
     :encode(files, options) =>
       encode(files.map(file => file.path()), options.rate, options.out.path())
     :decode(file, options) => export.save(archive.open(file.path()), options.out.path())
     :inspect(file) => inspect(file.path())
+    :talk(file) => print_talk_time(file.path())
   }
 }
 

@@ -298,3 +298,32 @@ test "a plain encoding has the bytes that it always had" with scenarios {
     expect file.size == size and crc.crc32(0, file) == checksum
   })
 }
+
+fn talk_time(rows: [Str]) -> CommandResult {
+  CommandResult { stdout: "track,name,seconds,percent,turns,longest\n{rows.join("\n")}\n" }
+}
+
+test "talk finds no pauses in a plain encoding, where the fan leads" with scenarios {
+  with_trial(() => {
+    encode_trial("--rate 24")
+    expect run_command("talk m") == talk_time([
+      "1,anna,0.000,0,0,0.000", "2,bo,3.840,47,4,1.400", "3,cy,4.340,53,3,3.000", "0,,0.000,,,",
+    ])
+  })
+}
+
+test "talk prints nothing from a damaged file, even if only its end is wrong" with scenarios {
+  with_recordings(() => {
+    encode_conversation()
+    var file = read_file_bytes("m") else panic("it was written")
+    write_file("cut.huddle", "HUDDLE1\n")
+    write_file("long.huddle", file + [0])
+    file[file.size - 9] ^= 4
+    write_file("bad.huddle", file)
+    expect run_command("talk cut.huddle") == refusal(`"cut.huddle": it's cut short`)
+    expect run_command("talk long.huddle")
+      == refusal(`"long.huddle": there's more data after the end of the recording`)
+    expect run_command("talk bad.huddle")
+      == refusal(`"bad.huddle": it's damaged: a size or a checksum is wrong`)
+  })
+}

@@ -1,0 +1,33 @@
+import ./meeting { Track }
+
+// Takes each row's seat and length, and returns the lines after the heading.
+fn report(parts: [(Size, Milliseconds)]) -> List<Text> {
+  var rows = List<Row>(), start = 0
+  for (seat, length) in parts {
+    rows.push(Row { seat, start, end: start + length })
+    start += length
+  }
+
+  tracks: List<Track> = [Track { name: "anna", length: start }, Track { name: "bo", length: 0 }]
+  csv(rows, Meeting { sample_rate: 1000, tracks }).lines()[1..].map(line => "{line}")
+}
+
+test "a row under 0.3 seconds counts as talk, but doesn't end another seat's turn" {
+  expect report([(0, 1000), (1, 299), (0, 500)])
+    == ["1,anna,1.500,83,1,1.799", "2,bo,0.299,17,0,0.000", "0,,0.000,,,"]
+  expect report([(0, 1000), (1, 300), (0, 500)])
+    == ["1,anna,1.500,83,2,1.000", "2,bo,0.300,17,1,0.300", "0,,0.000,,,"]
+}
+
+test "a seat's own short rows neither start a turn nor lengthen one" {
+  expect report([(0, 299), (1, 20), (0, 300), (1, 20), (0, 299)])[0] == "1,anna,0.898,96,1,0.300"
+}
+
+test percent {
+  0, 0     => 0
+  1, 200   => 1
+  1, 201   => 0
+  1, 8     => 13
+  199, 200 => 100
+  7, 7     => 100
+}
