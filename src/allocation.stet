@@ -49,7 +49,7 @@ pub fn allocate(tracks: [Excerpt], leader: Size, layout: Layout, bits: Size) -> 
   has_second_bit =
     bits >= layout.fewest_bits(tracks.size, tracks[leader].size) + tracks[leader].size
   var (choices, seats) = start_with(leader, tracks, has_second_bit)
-  var spare: Size = bits - layout.index_bits - choices.sum(choice => choice.bits(layout))
+  var spare: Size = bits - layout.head_bits() - choices.sum(choice => choice.bits(layout))
   spec var history = [choices][..]
   loop {
     // The seats' figures stay true, so the best bid is a fair step.

@@ -5,8 +5,9 @@
 //   4 bytes   the CRC-32 of all the bodies so far, so chunks can't be swapped or left out
 //
 // The first chunk is the header: the sample rate, the number of tracks, and each track's length and
-// name, with numbers and sizes in LEB128. Each other chunk is a block of frames (see frame.stet),
-// padded with zeros to a whole byte. Only the last block may have fewer frames than usual.
+// name, with numbers and sizes in LEB128. It ends with a byte of 1 if the frames mark pauses. Each
+// other chunk is a block of frames (see frame.stet), padded with zeros to a whole byte. Only the
+// last block may have fewer frames than usual.
 import crc
 import cursor
 import leb128
@@ -14,6 +15,8 @@ import ./meeting { Length, Meeting, Name, SampleRate, Track, Tracks }
 
 pub const signature = "HUDDLE1\n"
 pub const chunk_overhead = 8
+
+const pause_flag: u8 = 1
 
 // A block in which every track has the widest codes is still smaller than this.
 const max_body_size = 1 << 27
@@ -116,6 +119,7 @@ fn header_of(meeting: Meeting) -> List<u8> {
     cursor.put_length_prefixed(edit out, track.name)
   }
 
+  if meeting.marks_pauses { out.push(pause_flag) }
   out
 }
 
@@ -131,6 +135,7 @@ fn parse_header(body: [u8]) -> Meeting {
     tracks.push(Track { name, length })
   }
 
-  if not fields.is_at_end() { fail BadFile.bad_header }
-  Meeting { sample_rate, tracks: Tracks.of(tracks) else fail BadFile.bad_header }
+  marks_pauses = not fields.is_at_end()
+  if marks_pauses and fields.rest != [pause_flag] { fail BadFile.bad_header }
+  Meeting { sample_rate, tracks: Tracks.of(tracks) else fail BadFile.bad_header, marks_pauses }
 }

@@ -20,6 +20,7 @@ fn read_back(file: [u8], blocks: Size) -> (Meeting, List<List<u8>>) {
 
 test "the header, worked by hand" {
   expect header_of(pair()) == [0x80, 0x7d, 2, 0xac, 0x02, 1, 'a', 0, 0]
+  expect header_of(Meeting { ..pair(), marks_pauses: true }) == header_of(pair()) + [1]
   expect overhead(pair()) == 8 + 9 + 2 * 8
 }
 
@@ -46,11 +47,13 @@ test "a flipped bit, a cut or a swap is refused" {
 
 test "a forged header is refused" {
   body: List<u8> = each(
-    [0x80, 0x7d, 0],             // no tracks
-    [0, 1, 5, 0],                // a sample rate of 0
-    [0x80, 0x7d, 1, 5, 1, '/'],  // a name that leaves the folder
-    [0x80, 0x7d, 2, 5, 0],       // a missing track
-    [0x80, 0x7d, 1, 5, 0, 0],    // a byte too many
+    [0x80, 0x7d, 0],              // no tracks
+    [0, 1, 5, 0],                 // a sample rate of 0
+    [0x80, 0x7d, 1, 5, 1, '/'],   // a name that leaves the folder
+    [0x80, 0x7d, 2, 5, 0],        // a missing track
+    [0x80, 0x7d, 1, 5, 0, 0],     // a byte too many
+    [0x80, 0x7d, 1, 5, 0, 2],     // an unknown flag
+    [0x80, 0x7d, 1, 5, 0, 1, 1],  // a byte after the flag
   )
 
   var chain = Chain()

@@ -115,7 +115,7 @@ fn ladder_figure(track: Excerpt, width: Width) -> Energy? {
 }
 
 spec fn bits_of(choices: [Choice], layout: Layout) -> Int {
-  layout.index_bits + choices.sum(choice => choice.bits(layout))
+  layout.head_bits() + choices.sum(choice => choice.bits(layout))
 }
 
 spec fn choices_in(roles: [Role]) -> [Choice] {

@@ -1,6 +1,7 @@
 // One frame of all the tracks, and its bits. Fields are packed lowest bit first, with no padding:
 //
 //   the leader's index
+//   if the meeting marks pauses, 1 in a pause and otherwise 0
 //   for each track, either
 //     1, width - 1 (4 bits), scale (7), two weights (9 each), two earlier samples (16 each),
 //        and a code for each sample that the track has in this frame
@@ -25,9 +26,11 @@ pub type Frame {
   pub readonly layout: Layout,
   pub readonly leader: Size,
   pub readonly roles: List<Role>,
+  pub readonly is_pause: Bool,
 }
   claim is_anchored(@leader, @roles)
   claim @layout.has_room_for(@roles)
+  claim if @is_pause { @layout.mark_bits == 1 }
 
 // The leader is coded directly, and so is the source of every copy.
 pub spec fn is_anchored(leader: Size, roles: [Role]) -> Bool {
@@ -45,10 +48,15 @@ pub table BadFrame  | message: Str {
 }
 
 // The fields whose sizes depend on the meeting.
-pub data Layout { index_bits: FieldSize, delay_bits: FieldSize, reach: FrameSize }
-  where reach <= 1 << delay_bits
+pub data Layout {
+  index_bits: FieldSize,
+  mark_bits: MarkSize = 0,
+  delay_bits: FieldSize,
+  reach: FrameSize,
+} where reach <= 1 << delay_bits
 
 type FieldSize = Int where 0 <= it <= 16
+type MarkSize = Int where 0 <= it <= 1
 
 pub fn Layout.new(meeting: Meeting) -> Layout {
   claim meeting.tracks.size <= 1 << result.index_bits and result.reach == meeting.reach()
@@ -56,10 +64,14 @@ pub fn Layout.new(meeting: Meeting) -> Layout {
   reach = meeting.reach()
   Layout {
     index_bits: u16(meeting.tracks.size - 1).bit_width(),
+    mark_bits: Int(meeting.marks_pauses),
     delay_bits: u16(reach - 1).bit_width(),
     reach,
   }
 }
+
+// What a frame takes before its first track.
+pub fn Layout.head_bits(self) -> Size { @index_bits + @mark_bits }
 
 pub fn voice_bits(width: Width, size: FrameSize) -> Size {
   1 + width_bits + scale_bits + 2 * weight_bits + 2 * sample_bits + width * size
@@ -71,7 +83,7 @@ pub fn Layout.echo_bits(self) -> Size { 1 + @index_bits + @delay_bits + gain_bit
 pub fn Layout.fewest_bits(self, tracks: Size, leader_size: FrameSize) -> Size {
   require 1 <= tracks <= meeting.max_tracks
 
-  @index_bits + voice_bits(1, leader_size) + (tracks - 1) * @echo_bits()
+  @head_bits() + voice_bits(1, leader_size) + (tracks - 1) * @echo_bits()
 }
 
 pub spec fn Layout.role_bits(self, role: Role) -> Int {
@@ -82,7 +94,7 @@ pub spec fn Layout.role_bits(self, role: Role) -> Int {
 }
 
 pub spec fn Layout.frame_bits(self, roles: [Role]) -> Int {
-  @index_bits + roles.sum(role => @role_bits(role))
+  @head_bits() + roles.sum(role => @role_bits(role))
 }
 
 // Every track's index fits its field. So does every delay, since it's in reach.
@@ -99,7 +111,13 @@ spec fn Layout.has_room_for_echo(self, copied: Echo) -> Bool {
 pub fn Frame.new(layout: Layout, leader: Size, take roles: List<Role>) -> Frame {
   proved require is_anchored(leader, roles), layout.has_room_for(roles)
 
-  Frame { layout, leader, roles }
+  Frame { layout, leader, roles, is_pause: false }
+}
+
+pub fn Frame.mark_as_pause(edit self) {
+  proved require @layout.mark_bits == 1
+
+  @is_pause = true
 }
 
 // There's a role for each track, and a direct one has a code for each of the track's samples.
@@ -111,7 +129,11 @@ pub spec fn Frame.has_sizes(self, sizes: [FrameSize]) -> Bool {
 
 // The frame's bits, as they're described at the top of this file.
 pub spec fn Frame.encoding(self) -> [Int] {
-  binary(@leader, @layout.index_bits) + @roles.flat_map(role => role_encoding(role, @layout))
+  @head_encoding() + @roles.flat_map(role => role_encoding(role, @layout))
+}
+
+spec fn Frame.head_encoding(self) -> [Int] {
+  binary(@leader, @layout.index_bits) + binary(Int(@is_pause), @layout.mark_bits)
 }
 
 spec fn role_encoding(role: Role, layout: Layout) -> [Int] {
@@ -150,6 +172,7 @@ pub fn Frame.write(self, edit out: low_bits.Writer) {
   claim out.position() == (old out).position() + @layout.frame_bits(@roles)
 
   field.put_unsigned(edit out, @leader, @layout.index_bits)
+  field.put_unsigned(edit out, Int(@is_pause), @layout.mark_bits)
   for role in @roles { write_role(role, @layout, edit out) }
 }
 
@@ -208,14 +231,16 @@ pub fn read(edit bits: low_bits.Reader, layout: Layout, sizes: [FrameSize]) -> F
   }
 
   leader = field.unsigned(edit bits, layout.index_bits)
+  is_pause = field.unsigned(edit bits, layout.mark_bits) == 1
   var roles = List<Role>()
   for track, size in sizes {
     invariant every sent: Frame {
       if sent.layout == layout and sent.has_sizes(sizes) and comes_next(sent.encoding(), old bits) {
         leader == sent.leader
+          and is_pause == sent.is_pause
           and roles == sent.roles[..track]
           and was_read(
-            binary(leader, layout.index_bits)
+            sent.head_encoding()
               + sent.roles[..track].flat_map(role => role_encoding(role, layout)),
             old bits,
             bits,
@@ -233,7 +258,7 @@ pub fn read(edit bits: low_bits.Reader, layout: Layout, sizes: [FrameSize]) -> F
     fail BadFrame.source_not_direct
   }
 
-  Frame(layout, leader, roles)
+  Frame { layout, leader, roles, is_pause }
 }
 
 fn read_role(edit bits: low_bits.Reader, layout: Layout, size: FrameSize) -> Role {

@@ -42,6 +42,19 @@ test "a frame reads back, at any tuning" (tuning: Tuning, last: i16, gain: Gain)
   expect parsed(out.finish()) == frame
 }
 
+test "a pause's mark is the bit after the leader's index, and it reads back" {
+  layout = Layout { ..three_seats, mark_bits: 1 }
+  var frame = Frame(layout, 2, [copy_of(2), copy_of(2), speaker()]), out = low_bits.Writer()
+  is_pause = each(false, true)
+  if is_pause { frame.mark_as_pause() }
+  frame.write(edit out)
+  bytes = out.finish()
+  expect (bytes[0] & 0b111) == if is_pause { 0b1_10 } else { 0b0_10 }
+
+  var bits = low_bits.reader(bytes)
+  expect read(edit bits, layout, three_sizes) == frame
+}
+
 test "a copy of a copy, of itself or of no track is refused" {
   expect parsed(forged(0, [speaker(), copy_of(0), copy_of(each(1, 2, 3))])) fails :source_not_direct
 }

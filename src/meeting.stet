@@ -30,7 +30,9 @@ pub type Name = Text where it.size <= max_name_bytes and it.chars.all(is_name_ch
 
 pub data Track { name: Name, length: Length }
 pub type Tracks = List<Track> where 1 <= it.size <= max_tracks
-pub data Meeting { sample_rate: SampleRate, tracks: Tracks }
+
+// If it marks pauses, each frame says whether it's part of one.
+pub data Meeting { sample_rate: SampleRate, tracks: Tracks, marks_pauses: Bool = false }
 
 fn is_name_char(c: Char) -> Bool {
   if Int(c) >= 128 { return not c.is_unsafe_to_print() }
