@@ -134,7 +134,7 @@ fn write_files(edit archive: Archive, staging: Path) {
     }
 
     add_samples(player.play(block), edit files)
-    for frame in block.frames { timeline.add_frame(frame.leader) }
+    for frame in block.frames { timeline.add_frame(frame.seat()) }
   }
 
   for file in files { file.finish() }

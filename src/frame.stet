@@ -120,6 +120,11 @@ pub fn Frame.mark_as_pause(edit self) {
   @is_pause = true
 }
 
+// The track that the timeline names here, which is none in a pause.
+pub fn Frame.seat(self) -> Size? {
+  if @is_pause { none } else { @leader }
+}
+
 // There's a role for each track, and a direct one has a code for each of the track's samples.
 pub spec fn Frame.has_sizes(self, sizes: [FrameSize]) -> Bool {
   @roles.size == sizes.size and every track, role in @roles {

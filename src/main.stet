@@ -76,7 +76,7 @@ fn inspect(path: Path) {
 fn print_talk_time(path: Path) {
   var opened = archive.open(path), timeline = Timeline()
   while opened.next_block() is some(block) {
-    for frame in block.frames { timeline.add_frame(frame.leader) }
+    for frame in block.frames { timeline.add_frame(frame.seat()) }
   }
 
   io.write_stdout(talk.csv(timeline.rows(opened.meeting()), opened.meeting()))

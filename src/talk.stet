@@ -8,23 +8,32 @@ const min_turn_row = 300
 // A seat that's heard again after this long has begun another turn.
 const turn_gap = 3000
 
+data Totals { seats: List<Milliseconds>, pauses: Milliseconds }
+
 pub fn csv(rows: [Row], meeting: Meeting) -> Text {
   totals = totals_of(rows, meeting.tracks.size)
-  spoken = totals.sum()
+  spoken = totals.seats.sum()
   turns = turns_in(rows)
   var text = "track,name,seconds,percent,turns,longest\n"
-  for track, total in totals {
+  for track, total in totals.seats {
     lengths = turns.filter(turn => turn.seat == track).map(turn => turn.length())
     text.add("{seat_cells(track, meeting)},{seconds(total)},{percent(total, spoken)},")
     text.add("{lengths.size},{seconds(lengths.max() else 0)}\n")
   }
 
-  text + "0,,0.000,,,\n"
+  text + "{seat_cells(none, meeting)},{seconds(totals.pauses)},,,\n"
 }
 
-fn totals_of(rows: [Row], tracks: Size) -> List<Milliseconds> {
-  var totals = List<Milliseconds>.filled(tracks, 0)
-  for row in rows { totals[row.seat] += row.length() }
+fn totals_of(rows: [Row], tracks: Size) -> Totals {
+  var totals = Totals { seats: List.filled(tracks, 0), pauses: 0 }
+  for row in rows {
+    if row.seat is some(track) {
+      totals.seats[track] += row.length()
+    } else {
+      totals.pauses += row.length()
+    }
+  }
+
   totals
 }
 
@@ -36,7 +45,7 @@ fn percent(part: Milliseconds, whole: Milliseconds) -> Size {
 fn turns_in(rows: [Row]) -> List<Row> {
   var turns = List<Row>()
   for row in rows {
-    if row.length() < min_turn_row { continue }
+    if row.seat is none or row.length() < min_turn_row { continue }
     if edit turns.last() is some(turn)
         and turn.seat == row.seat
         and row.start - turn.end < turn_gap {

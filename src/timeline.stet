@@ -1,21 +1,21 @@
-// Who led when, as a row for each run of frames that have the same leader.
+// Who led when, as a row for each pause and for each run of other frames that have one leader.
 import ./meeting { Length, Meeting }
 
 pub type Timeline { runs: List<Run> = [] }
 
-// One track's lead, which lasts from the end of the run before up to this frame.
-data Run { seat: Size, end: Length }
+// It lasts from the end of the run before up to this frame. A pause has no seat.
+data Run { seat: Size?, end: Length }
 
 pub type Milliseconds = Size
 
 // A run, with its times as they're printed.
-pub data Row { seat: Size, start: Milliseconds, end: Milliseconds } where start <= end
+pub data Row { seat: Size?, start: Milliseconds, end: Milliseconds } where start <= end
 
 pub fn Row.length(self) -> Milliseconds { @end - @start }
 
 pub fn Timeline.new() -> Timeline { Timeline {} }
 
-pub fn Timeline.add_frame(edit self, seat: Size) {
+pub fn Timeline.add_frame(edit self, seat: Size?) {
   last = @runs.last() else Run { seat, end: 0 }
   if last.seat == seat { _ = @runs.pop() }
   @runs.push(Run { seat, end: last.end + 1 })
@@ -42,7 +42,8 @@ pub fn Timeline.csv(self, meeting: Meeting) -> Text {
 }
 
 // The cells under `track,name`.
-pub fn seat_cells(track: Size, meeting: Meeting) -> Text {
+pub fn seat_cells(seat: Size?, meeting: Meeting) -> Text {
+  track = seat else return "0,"
   "{track + 1},{meeting.tracks[track].name}"
 }
 
