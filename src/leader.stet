@@ -10,6 +10,9 @@ const patience = 5
 
 type Streak = Int where 0 <= it < patience
 
+// A frame's leader, which is a byte so that a long meeting's leads are small.
+pub data Lead { leader: u8, is_pause: Bool = false }
+
 pub type Follower { leader: Size? = none, challenger: Size = 0, streak: Streak = 0 }
 
 pub fn Follower.new() -> Follower { Follower {} }
@@ -23,21 +26,29 @@ pub fn Follower.next(edit self, levels: [Energy]) -> Size {
   claim every level in levels { level <= 3 * levels[result] }
 
   loudest = levels.find_max_by(level => level) else panic("there is a track")
-  leader = @leader else loudest
-  streak = if loudest == @challenger { @streak + 1 } else { 1 }
-  if levels[loudest] == levels[leader] {
+  @challenge(loudest, levels)
+}
+
+// Returns the leader of a frame in which only this track may take over.
+pub fn Follower.challenge(edit self, challenger: Size, levels: [Energy]) -> Size {
+  leader = @leader else challenger
+  streak = if challenger == @challenger { @streak + 1 } else { 1 }
+  if levels[challenger] <= levels[leader] {
     self = Follower { leader }
     return leader
   }
 
-  if levels[loudest] > clear_lead * levels[leader] or streak == patience {
-    self = Follower { leader: loudest }
-    return loudest
+  if levels[challenger] > clear_lead * levels[leader] or streak == patience {
+    self = Follower { leader: challenger }
+    return challenger
   }
 
-  self = Follower { leader, challenger: loudest, streak }
+  self = Follower { leader, challenger, streak }
   leader
 }
+
+// Notes a frame that has no challenger.
+pub fn Follower.end_streak(edit self) { @streak = 0 }
 
 // The energy around the average, so that a microphone with a constant offset doesn't seem loud.
 pub simd fn loudness(samples: [i16]) -> Energy {

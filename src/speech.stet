@@ -1,0 +1,59 @@
+// Follows whoever is really speaking. Only a live microphone can take the lead, and a long enough
+// run of frames in which none is live is a pause.
+import ./background { Reading }
+import ./container { Span }
+import ./leader { Follower, Lead }
+import ./meeting { Energy, Meeting }
+
+// A run of quiet frames is a pause if it has this many, or if it begins or ends the meeting.
+const min_pause_frames = 25
+
+// Returns every frame's lead. `measure` returns every track's energy in each frame of a span.
+pub fn leads<E>(meeting: Meeting, measure: fn(Span) -> List<List<Energy>> fails E) -> List<Lead> {
+  var listener = Listener()
+  background.each_frame(meeting, measure, readings => listener.hear(readings))
+  listener.finish()
+}
+
+// The latest `quiet` frames have no lead yet, since they may turn out to be a pause.
+type Listener { follower: Follower, leads: List<Lead> = [], quiet: Size = 0 }
+
+fn Listener.new() -> Listener { Listener { follower: Follower() } }
+
+fn Listener.hear(edit self, readings: [Reading]) {
+  levels = readings.map(reading => reading.level())
+  challenger = challenger_among(readings, levels) else {
+    @follower.end_streak()
+    @quiet += 1
+    return
+  }
+
+  is_pause = @leads.is_empty() or @quiet >= min_pause_frames
+  @leads.grow_by(@quiet, quiet_lead(@leads, is_pause))
+  @quiet = 0
+
+  // A new follower has no leader, so the challenger leads at once.
+  if is_pause { @follower = Follower() }
+  @leads.push(Lead { leader: u8(@follower.challenge(challenger, levels)) })
+}
+
+fn Listener.finish(self) -> List<Lead> {
+  @leads + List.filled(@quiet, quiet_lead(@leads, is_pause: true))
+}
+
+// A quiet frame keeps the leader, who is the first track until any is live.
+fn quiet_lead(earlier: [Lead], is_pause: Bool) -> Lead {
+  Lead { leader: earlier.last()?.leader else 0, is_pause }
+}
+
+// The live track with the highest level, and the earlier on a tie.
+fn challenger_among(readings: [Reading], levels: [Energy]) -> Size? {
+  var best: Size? = none
+  for track, reading in readings {
+    if not reading.is_live() { continue }
+    if best is some(rival) and levels[rival] >= levels[track] { continue }
+    best = track
+  }
+
+  best
+}
