@@ -1,4 +1,4 @@
-// Compresses a meeting, a batch of blocks at a time, so that memory doesn't grow with its length.
+// Compresses a meeting, a batch of blocks at a time, so that memory hardly grows with its length.
 import parallel
 import cursor/low_bits
 import ./allocation
@@ -8,8 +8,9 @@ import ./container { Chain, Span, block_frames }
 import ./excerpt { Excerpt }
 import ./field
 import ./frame { Frame, Layout }
-import ./leader { Follower }
+import ./leader { Follower, Lead }
 import ./meeting { Energy, Length, Meeting }
+import ./speech
 
 // A batch has at least this many blocks, to keep a few cores busy.
 const min_batch_blocks = 4
@@ -20,7 +21,8 @@ type Batch { span: Span, tracks: List<List<i16>> }
 data CodedBlock { span: Span, body: List<u8>, frames: ProofOnly<List<Frame>> }
 
 // `read(from, to)` returns those samples of each track, with zeros for any that are before its
-// start or after its end. The file's bytes are passed to `add`.
+// start or after its end. The file's bytes are passed to `add`. If the meeting marks pauses, its
+// leaders are chosen by speech, and otherwise by loudness.
 pub fn encode<E>(
   meeting: Meeting,
   rate: Rate,
@@ -38,6 +40,11 @@ pub fn encode<E>(
   frame_bytes = budget.frame_bytes(meeting, rate)
   frame_size = meeting.frame_size()
   blocks = max(batch_samples / (meeting.tracks.size * block_frames * frame_size), min_batch_blocks)
+  spoken: List<Lead>? = if meeting.marks_pauses {
+    speech_leads(meeting, blocks * block_frames, read)
+  } else {
+    none
+  }
 
   var chain = Chain(), follower = Follower()
   _ = hand_over(chain.wrap_header(meeting), add)
@@ -45,14 +52,15 @@ pub fn encode<E>(
     invariant add_block.calls.size == min(batches * blocks, container.block_count(meeting))
     invariant is_on_budget(meeting, frame_bytes)
 
-    batch = Batch {
-      span,
-      tracks: read(span.first * frame_size - meeting.reach(), span.end * frame_size),
+    batch = read_batch(span, meeting, read)
+    leads = if spoken is some(all) {
+      copy all[span.first..span.end]
+    } else {
+      batch.loudest_leads(meeting, edit follower)
     }
 
-    leaders = batch.leaders(meeting, edit follower)
     coded = parallel.map(span.split(block_frames), part => {
-      batch.encode_block(meeting, part, leaders, frame_bytes)
+      batch.encode_block(meeting, part, leads, frame_bytes)
     })
 
     prove every i, block in coded {
@@ -89,18 +97,42 @@ spec fn is_on_budget(meeting: Meeting, frame_bytes: Size) -> Bool {
       + container.frames_in(blocks, meeting) * frame_bytes
 }
 
+fn read_batch<E>(
+  span: Span,
+  meeting: Meeting,
+  read: fn(Int, Int) -> List<List<i16>> fails E,
+) -> Batch {
+  size = meeting.frame_size()
+  Batch { span, tracks: read(span.first * size - meeting.reach(), span.end * size) }
+}
+
+// A background depends on up to 20 seconds that are still to come, and a crowded table has too many
+// samples to keep for so long. So the meeting is read through once just for its leads.
+fn speech_leads<E>(
+  meeting: Meeting,
+  batch_frames: Length,
+  read: fn(Int, Int) -> List<List<i16>> fails E,
+) -> List<Lead> {
+  speech.leads(meeting, span => {
+    span.split(batch_frames).flat_map(part => read_batch(part, meeting, read).energies(meeting))
+  })
+}
+
 // A leader depends on the frames before it, so leaders are chosen before the blocks go their ways.
-fn Batch.leaders(self, meeting: Meeting, edit follower: Follower) -> List<Size> {
-  levels_by_frame =
-    parallel.filled_by(@span.end - @span.first, offset => @levels(meeting, @span.first + offset))
-  var leaders = List<Size>()
-  for levels in levels_by_frame { leaders.push(follower.next(levels)) }
-  leaders
+fn Batch.loudest_leads(self, meeting: Meeting, edit follower: Follower) -> List<Lead> {
+  var leads = List<Lead>()
+  for energies in @energies(meeting) { leads.push(Lead { leader: u8(follower.next(energies)) }) }
+  leads
+}
+
+// Every track's energy in each frame.
+fn Batch.energies(self, meeting: Meeting) -> List<List<Energy>> {
+  parallel.filled_by(@span.end - @span.first, offset => @energies_in(meeting, @span.first + offset))
 }
 
 // The zeros after a track's end are left out, since the drop to them from an offset would seem
 // loud.
-fn Batch.levels(self, meeting: Meeting, number: Length) -> List<Energy> {
+fn Batch.energies_in(self, meeting: Meeting, number: Length) -> List<Energy> {
   start = meeting.reach() + (number - @span.first) * meeting.frame_size()
   sizes = meeting.sizes_in(number)
   List.filled_by(sizes.size, track => leader.loudness(@tracks[track][start..][..sizes[track]]))
@@ -111,7 +143,7 @@ fn Batch.encode_block(
   self,
   meeting: Meeting,
   span: Span,
-  leaders: [Size],
+  leads: [Lead],
   frame_bytes: Size,
 ) -> CodedBlock {
   proved require 8 * frame_bytes
@@ -134,9 +166,10 @@ fn Batch.encode_block(
       frame.layout == layout and frame.has_sizes(meeting.sizes_in(span.first + offset))
     }
 
-    leader = leaders[number - @span.first]
-    allocated =
-      allocation.allocate(@excerpts(meeting, number), leader, layout, spare + 8 * frame_bytes)
+    lead = leads[number - @span.first]
+    var allocated =
+      allocation.allocate(@excerpts(meeting, number), lead.leader, layout, spare + 8 * frame_bytes)
+    if lead.is_pause { allocated.frame.mark_as_pause() }
     allocated.frame.write(edit out)
     spec frames += [allocated.frame]
     spare = allocated.spare

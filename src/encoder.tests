@@ -11,8 +11,10 @@ test "the file never exceeds the rate" (tracks: Tracks, extra: u8) {
     return
   }
 
-  rate = lowest_rate(tracks, 1000) + extra / 8
-  expect 8 * encoded(tracks, 1000, rate).size <= rate * length
+  for by_speech in [false, true] {
+    rate = lowest_rate(tracks, 1000, by_speech) + extra / 8
+    expect 8 * encoded(tracks, 1000, rate, speech: by_speech).size <= rate * length
+  }
 }
 
 test "sound that could use more bits gets nearly all of the rate, and no more" {
@@ -32,7 +34,18 @@ test "silence takes no more at a high rate than at the lowest" {
 test "the size of a batch doesn't change the file" {
   voice = sounds.speech(1, 4700)
   tracks = [voice, sounds.heard(voice, 15, 0.5), sounds.speech(2, 4100)]
-  expect encoded(tracks, 1000, 16, batch_samples: 1) == encoded(tracks, 1000, 16)
+  by_speech = each(false, true)
+  expect encoded(tracks, 1000, 16, batch_samples: 1, speech: by_speech)
+    == encoded(tracks, 1000, 16, speech: by_speech)
+}
+
+test "a pause is coded like any other frame, even if its leader is empty" {
+  hum = sounds.noise(1, 1210, 300)
+  tracks = [each(hum, []), heard(hum, 3, 0.5), sounds.noise(2, 900, 100)]
+  file = encoded(tracks, 1000, 1000, speech: true)
+  expect blocks_of(file).1
+    .all(block => block.frames.all(frame => frame.is_pause and frame.leader == 0))
+  expect decoded(file) == tracks
 }
 
 // Two people at 2 kHz, who overlap in the middle, and a listener who leaves early.

@@ -115,7 +115,7 @@ pub fn Frame.new(layout: Layout, leader: Size, take roles: List<Role>) -> Frame 
 }
 
 pub fn Frame.mark_as_pause(edit self) {
-  proved require @layout.mark_bits == 1
+  require @layout.mark_bits == 1
 
   @is_pause = true
 }

@@ -10,6 +10,7 @@ import ./container
 import ./encoder
 import ./export
 import ./listing
+import ./meeting { Meeting }
 import ./microphones
 import ./talk
 import ./timeline { Timeline }
@@ -28,6 +29,7 @@ type Files = List<cli.File> where it.size > 0
 data Encode {
   rate: Rate,     // the most that the whole file may take, in kbit/s
   out: cli.File,  // the file to write
+  speech: Bool,   // follow speech above each microphone's background, and mark pauses
 }
 
 data Decode {
@@ -38,14 +40,15 @@ Options is cli.Cli { command as "COMMAND" }
 Encode is cli.Cli { rate as "-r --rate KBITS", out as "-o --out FILE" }
 Decode is cli.Cli { out as "-o --out FOLDER" }
 
-fn encode(inputs: [Path], rate: Rate, out: Path) {
+fn encode(inputs: [Path], options: Encode, out: Path) {
   claim before io.save_with(path, _, _) { may_replace(path) returned true }
 
   table = microphones.open(inputs)
+  meeting = Meeting { ..table.meeting, marks_pauses: options.speech }
   if not may_replace(out) { fail left_alone(out) }
 
   io.save_with(out, add => {
-    encoder.encode(table.meeting, rate, (from, to) => table.read(from, to), add)
+    encoder.encode(meeting, options.rate, (from, to) => table.read(from, to), add)
 
     // Another program may have put a file there meanwhile.
     if not may_replace(out) { fail left_alone(out) }
@@ -84,8 +87,7 @@ fn print_talk_time(path: Path) {
 
 fn run(command: Command) {
   match command {
-    :encode(files, options) =>
-      encode(files.map(file => file.path()), options.rate, options.out.path())
+    :encode(files, options) => encode(files.map(file => file.path()), options, options.out.path())
     :decode(file, options) => export.save(archive.open(file.path()), options.out.path())
     :inspect(file) => inspect(file.path())
     :talk(file) => print_talk_time(file.path())

@@ -327,3 +327,32 @@ test "talk prints nothing from a damaged file, even if only its end is wrong" wi
       == refusal(`"bad.huddle": it's damaged: a size or a checksum is wrong`)
   })
 }
+
+test "with --speech, the fan never leads and pauses aren't talk" with scenarios {
+  with_trial(() => {
+    encode_trial("--rate 24 --speech")
+    expect run_command("talk m") == talk_time([
+      "1,anna,0.000,0,0,0.000", "2,bo,4.320,100,2,3.420", "3,cy,0.000,0,0,0.000", "0,,3.860,,,",
+    ])
+  })
+}
+
+test "the timeline has a row for each pause, where inspect still shows a leader" with scenarios {
+  with_trial(() => {
+    encode_trial("--rate 24 --speech")
+    expect run_command("decode m -o out") == CommandResult {}
+    expect read_file("out/timeline.csv") == """
+      start,end,track,name
+      0.000,0.200,0,
+      0.200,2.200,2,bo
+      2.200,2.700,0,
+      2.700,3.620,2,bo
+      3.620,6.620,0,
+      6.620,8.020,2,bo
+      8.020,8.180,0,
+
+      """
+    listed = run_command("inspect m").stdout
+    expect ["0.000,1", "2.200,2", "8.160,2"].all(cells => listed.contains("\n{cells},leader,"))
+  })
+}

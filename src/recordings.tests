@@ -6,15 +6,16 @@ import ./encoder
 import ./meeting { Meeting, SampleRate, Track }
 import ./player { Player }
 
-pub fn meeting_of(tracks: [List<i16>], sample_rate: SampleRate) -> Meeting {
+pub fn meeting_of(tracks: [List<i16>], sample_rate: SampleRate, speech: Bool = false) -> Meeting {
   Meeting {
     sample_rate,
     tracks: tracks.map(samples => Track { name: "seat", length: samples.size }),
+    marks_pauses: speech,
   }
 }
 
-pub fn lowest_rate(tracks: [List<i16>], sample_rate: SampleRate) -> Rate {
-  _ = budget.frame_bytes(meeting_of(tracks, sample_rate), 1) catch :needs_rate(rate) {
+pub fn lowest_rate(tracks: [List<i16>], sample_rate: SampleRate, speech: Bool = false) -> Rate {
+  _ = budget.frame_bytes(meeting_of(tracks, sample_rate, speech), 1) catch :needs_rate(rate) {
     return u32(rate)
   }
 
@@ -26,10 +27,11 @@ pub fn encoded(
   sample_rate: SampleRate,
   rate: Rate,
   batch_samples: Size = 1 << 20,
+  speech: Bool = false,
 ) -> List<u8> {
   var file = List<u8>()
   encoder.encode(
-    meeting_of(tracks, sample_rate),
+    meeting_of(tracks, sample_rate, speech),
     rate,
     (from, to) => tracks.map(
       samples => List.filled_by(to - from, i => samples.get(from + i) else 0)
