@@ -11,6 +11,7 @@ import ./frame { Frame, Layout }
 import ./leader { Follower, Lead }
 import ./meeting { Energy, Length, Meeting }
 import ./speech
+import ./trim { Trims }
 
 // A batch has at least this many blocks, to keep a few cores busy.
 const min_batch_blocks = 4
@@ -22,10 +23,11 @@ data CodedBlock { span: Span, body: List<u8>, frames: ProofOnly<List<Frame>> }
 
 // `read(from, to)` returns those samples of each track, with zeros for any that are before its
 // start or after its end. The file's bytes are passed to `add`. If the meeting marks pauses, its
-// leaders are chosen by speech, and otherwise by loudness.
+// leaders are chosen by speech, with these trims, and otherwise by loudness.
 pub fn encode<E>(
   meeting: Meeting,
   rate: Rate,
+  trims: Trims,
   read: fn(Int, Int) -> List<List<i16>> fails E,
   add: fn([u8]) fails E,
   batch_samples: Size = 1 << 23,
@@ -41,7 +43,7 @@ pub fn encode<E>(
   frame_size = meeting.frame_size()
   blocks = max(batch_samples / (meeting.tracks.size * block_frames * frame_size), min_batch_blocks)
   spoken: List<Lead>? = if meeting.marks_pauses {
-    speech_leads(meeting, blocks * block_frames, read)
+    speech_leads(meeting, trims, blocks * block_frames, read)
   } else {
     none
   }
@@ -110,10 +112,11 @@ fn read_batch<E>(
 // samples to keep for so long. So the meeting is read through once just for its leads.
 fn speech_leads<E>(
   meeting: Meeting,
+  trims: Trims,
   batch_frames: Length,
   read: fn(Int, Int) -> List<List<i16>> fails E,
 ) -> List<Lead> {
-  speech.leads(meeting, span => {
+  speech.leads(meeting, trims, span => {
     span.split(batch_frames).flat_map(part => read_batch(part, meeting, read).energies(meeting))
   })
 }

@@ -8,6 +8,9 @@ const clear_lead = 3
 // Any other takes over when it has been the loudest for this many frames in a row.
 const patience = 5
 
+// An energy, perhaps times a trim's factor.
+pub type Level = i128
+
 type Streak = Int where 0 <= it < patience
 
 // A frame's leader, which is a byte so that a long meeting's leads are small.
@@ -26,11 +29,11 @@ pub fn Follower.next(edit self, levels: [Energy]) -> Size {
   claim every level in levels { level <= 3 * levels[result] }
 
   loudest = levels.find_max_by(level => level) else panic("there is a track")
-  @challenge(loudest, levels)
+  @challenge(loudest, levels.map(level => i128(level)))
 }
 
 // Returns the leader of a frame in which only this track may take over.
-pub fn Follower.challenge(edit self, challenger: Size, levels: [Energy]) -> Size {
+pub fn Follower.challenge(edit self, challenger: Size, levels: [Level]) -> Size {
   leader = @leader else challenger
   streak = if challenger == @challenger { @streak + 1 } else { 1 }
   if levels[challenger] <= levels[leader] {

@@ -14,6 +14,7 @@ import ./meeting { Meeting }
 import ./microphones
 import ./talk
 import ./timeline { Timeline }
+import ./trim { BadTrim }
 
 // Compresses a table of microphones by following whoever is speaking.
 data Options { command: Command }
@@ -27,9 +28,10 @@ type Command =
 type Files = List<cli.File> where it.size > 0
 
 data Encode {
-  rate: Rate,     // the most that the whole file may take, in kbit/s
-  out: cli.File,  // the file to write
-  speech: Bool,   // follow speech above each microphone's background, and mark pauses
+  rate: Rate,        // the most that the whole file may take, in kbit/s
+  out: cli.File,     // the file to write
+  speech: Bool,      // follow speech above each microphone's background, and mark pauses
+  trim: List<Text>,  // with --speech, count these tracks as louder or quieter, as in 2=-12,5=3
 }
 
 data Decode {
@@ -37,18 +39,25 @@ data Decode {
 }
 
 Options is cli.Cli { command as "COMMAND" }
-Encode is cli.Cli { rate as "-r --rate KBITS", out as "-o --out FILE" }
+
+Encode is cli.Cli {
+  rate as "-r --rate KBITS", out as "-o --out FILE", trim as "--trim TRACK=DB,..."
+}
+
 Decode is cli.Cli { out as "-o --out FOLDER" }
 
 fn encode(inputs: [Path], options: Encode, out: Path) {
   claim before io.save_with(path, _, _) { may_replace(path) returned true }
 
+  if not options.speech and not options.trim.is_empty() { fail BadTrim.needs_speech }
+  trims = trim.parse(options.trim)
   table = microphones.open(inputs)
+  trims.check_tracks(table.meeting.tracks.size)
   meeting = Meeting { ..table.meeting, marks_pauses: options.speech }
   if not may_replace(out) { fail left_alone(out) }
 
   io.save_with(out, add => {
-    encoder.encode(meeting, options.rate, (from, to) => table.read(from, to), add)
+    encoder.encode(meeting, options.rate, trims, (from, to) => table.read(from, to), add)
 
     // Another program may have put a file there meanwhile.
     if not may_replace(out) { fail left_alone(out) }
@@ -97,6 +106,7 @@ fn run(command: Command) {
 fn exit_code_of(command: Command) -> u8 {
   run(command) catch e {
     if tasks.is_canceled() { return 1 }
+    if e is BadTrim(problem) { return cli.report(cli.invalid("huddle", problem.message)) }
     if e is io.Error { reason: :closed, .. } { return 141 }  // as after `| head`
     return io.report(1, "huddle: {system.unquoted_line("{e}")}")
   }

@@ -356,3 +356,38 @@ test "the timeline has a row for each pause, where inspect still shows a leader"
     expect ["0.000,1", "2.200,2", "8.160,2"].all(cells => listed.contains("\n{cells},leader,"))
   })
 }
+
+test "a trim gives the lead back from a microphone that's turned up" with scenarios {
+  with_trial(() => {
+    encode_trial("--rate 24 --speech --trim 2=-6")
+    expect run_command("talk m") == talk_time([
+      "1,anna,3.240,75,2,3.420", "2,bo,1.080,25,1,0.800", "3,cy,0.000,0,0,0.000", "0,,3.860,,,",
+    ])
+  })
+}
+
+test "a trim doesn't change how loud a track is exported" with scenarios {
+  with_recordings(() => {
+    expect run_command("encode anna.wav bo.wav -r 999 --speech --trim 1=40,2=-40 -o m")
+      == CommandResult {}
+    expect recordings.decoded(read_file_bytes("m") else panic("it was written")) == conversation()
+  })
+}
+
+test "a wrong trim is a wrong command line, and nothing is written" with scenarios {
+  with_trial(() => {
+    options = each(
+      "--speech --trim 2=-6,4=3",
+      "--speech --trim 2=-6,2=3",
+      "--speech --trim 2=41",
+      "--speech --trim 2",
+      "--speech --trim=",
+      "--trim --speech",
+      "--trim 2=-6",
+    )
+
+    refused = run_command("encode anna.wav bo.wav cy.wav --rate 24 {options} --out m")
+    expect refused.exit_code == 2 and refused.stdout == "" and refused.stderr.contains("--trim")
+    expect read_file_bytes("m") is none
+  })
+}

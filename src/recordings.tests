@@ -5,6 +5,7 @@ import ./decoder
 import ./encoder
 import ./meeting { Meeting, SampleRate, Track }
 import ./player { Player }
+import ./trim { Trims }
 
 pub fn meeting_of(tracks: [List<i16>], sample_rate: SampleRate, speech: Bool = false) -> Meeting {
   Meeting {
@@ -33,6 +34,7 @@ pub fn encoded(
   encoder.encode(
     meeting_of(tracks, sample_rate, speech),
     rate,
+    Trims(),
     (from, to) => tracks.map(
       samples => List.filled_by(to - from, i => samples.get(from + i) else 0)
     ),

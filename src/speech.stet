@@ -2,26 +2,31 @@
 // run of frames in which none is live is a pause.
 import ./background { Reading }
 import ./container { Span }
-import ./leader { Follower, Lead }
+import ./leader { Follower, Lead, Level }
 import ./meeting { Energy, Meeting }
+import ./trim { Trims }
 
 // A run of quiet frames is a pause if it has this many, or if it begins or ends the meeting.
 const min_pause_frames = 25
 
 // Returns every frame's lead. `measure` returns every track's energy in each frame of a span.
-pub fn leads<E>(meeting: Meeting, measure: fn(Span) -> List<List<Energy>> fails E) -> List<Lead> {
-  var listener = Listener()
+pub fn leads<E>(
+  meeting: Meeting,
+  trims: Trims,
+  measure: fn(Span) -> List<List<Energy>> fails E,
+) -> List<Lead> {
+  var listener = Listener(trims)
   background.each_frame(meeting, measure, readings => listener.hear(readings))
   listener.finish()
 }
 
 // The latest `quiet` frames have no lead yet, since they may turn out to be a pause.
-type Listener { follower: Follower, leads: List<Lead> = [], quiet: Size = 0 }
+type Listener { trims: Trims, follower: Follower, leads: List<Lead> = [], quiet: Size = 0 }
 
-fn Listener.new() -> Listener { Listener { follower: Follower() } }
+fn Listener.new(take trims: Trims) -> Listener { Listener { trims, follower: Follower() } }
 
 fn Listener.hear(edit self, readings: [Reading]) {
-  levels = readings.map(reading => reading.level())
+  levels = List.filled_by(readings.size, track => @trims.apply(track, readings[track].level()))
   challenger = challenger_among(readings, levels) else {
     @follower.end_streak()
     @quiet += 1
@@ -47,7 +52,7 @@ fn quiet_lead(earlier: [Lead], is_pause: Bool) -> Lead {
 }
 
 // The live track with the highest level, and the earlier on a tie.
-fn challenger_among(readings: [Reading], levels: [Energy]) -> Size? {
+fn challenger_among(readings: [Reading], levels: [Level]) -> Size? {
   var best: Size? = none
   for track, reading in readings {
     if not reading.is_live() { continue }

@@ -1,7 +1,7 @@
 // Three tracks, of which the last has a fan's background. A pause's frames are in brackets.
-fn heard(script: [(Size, [Energy; 3])]) -> Text {
+fn heard(script: [(Size, [Energy; 3])], trims: [Text] = []) -> Text {
   backgrounds = [10, 10, 1000]
-  var listener = Listener()
+  var listener = Listener(trim.parse(trims))
   for (frames, energies) in script {
     readings = List.filled_by(3, i => Reading { energy: energies[i], background: backgrounds[i] })
     for _ in 0..frames { listener.hear(readings) }
@@ -49,4 +49,15 @@ test "a leader that isn't live keeps the lead from a challenger with no higher a
 
 test "the challenger is live, and the earlier on a tie" {
   expect heard([(1, [81, 81, 8000])]) == "1x1"
+}
+
+test "a trim counts for the challenger and for the leader, and can make a tie" {
+  expect heard([(1, [110, 1010, 0])], ["2=-10"]) == "1x1"
+  expect heard([(1, [110, 1011, 0])], ["2=-10"]) == "1x2"
+  expect heard([(1, first), (1, [110, 3010, 0])], ["1=10"]) == "2x1"
+  expect heard([(1, first), (1, [110, 3011, 0])], ["1=10"]) == "1x1 1x2"
+}
+
+test "a trim doesn't change who is live" {
+  expect heard([(1, quiet), (1, first)], ["1=-40,2=40,3=40"]) == "[1x1] 1x1"
 }
