@@ -36,7 +36,7 @@ pub fn allocate(tracks: [Excerpt], leader: Size, layout: Layout, bits: Size) -> 
 
   proved require tracks.size <= 1 << layout.index_bits
   proved require every track in tracks { track.reach == layout.reach }
-  claim result.frame.layout == layout
+  claim result.frame.layout == layout and not result.frame.is_pause
   claim layout.frame_bits(result.frame.roles) + result.spare == bits
   claim result.frame.leader == leader and result.frame.has_sizes(tracks.map(track => track.size))
 

@@ -62,7 +62,12 @@ pub fn encode<E>(
     }
 
     coded = parallel.map(span.split(block_frames), part => {
-      batch.encode_block(meeting, part, leads, frame_bytes)
+      batch.encode_block(
+        meeting,
+        part,
+        leads[part.first - span.first..part.end - span.first],
+        frame_bytes,
+      )
     })
 
     prove every i, block in coded {
@@ -151,10 +156,13 @@ fn Batch.encode_block(
 ) -> CodedBlock {
   proved require 8 * frame_bytes
     >= Layout(meeting).fewest_bits(meeting.tracks.size, meeting.frame_size())
+  require leads.size == span.end - span.first
   claim result.span == span
 
   // The decoder reads back the very frames that were made.
   claim block.parse(result.body, meeting, span).frames == result.frames
+
+  claim result.frames.size == leads.size and have_leads(result.frames, leads)
 
   // A block never takes more than its frames' share.
   claim result.body.size <= (span.end - span.first) * frame_bytes
@@ -169,7 +177,9 @@ fn Batch.encode_block(
       frame.layout == layout and frame.has_sizes(meeting.sizes_in(span.first + offset))
     }
 
-    lead = leads[number - @span.first]
+    invariant have_leads(frames, leads)
+
+    lead = leads[number - span.first]
     var allocated =
       allocation.allocate(@excerpts(meeting, number), lead.leader, layout, spare + 8 * frame_bytes)
     if lead.is_pause { allocated.frame.mark_as_pause() }
@@ -184,6 +194,12 @@ fn Batch.encode_block(
   spec sent = Block { span, frames }
   prove sent.is_part_of(meeting) and block.is_body_of(body, sent.frames)
   CodedBlock { span, body, frames: proof_only(frames) }
+}
+
+spec fn have_leads(frames: [Frame], leads: [Lead]) -> Bool {
+  frames.size <= leads.size and every i, frame in frames {
+    frame.leader == leads[i].leader and frame.is_pause == leads[i].is_pause
+  }
 }
 
 // What each track has in the frame with this number.

@@ -117,6 +117,9 @@ pub fn Frame.new(layout: Layout, leader: Size, take roles: List<Role>) -> Frame 
 pub fn Frame.mark_as_pause(edit self) {
   require @layout.mark_bits == 1
 
+  // A mark drops no sound.
+  claim @is_pause and @roles == old @roles and @leader == old @leader and @layout == old @layout
+
   @is_pause = true
 }
 

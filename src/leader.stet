@@ -16,7 +16,7 @@ type Streak = Int where 0 <= it < patience
 // A frame's leader, which is a byte so that a long meeting's leads are small.
 pub data Lead { leader: u8, is_pause: Bool = false }
 
-pub type Follower { leader: Size? = none, challenger: Size = 0, streak: Streak = 0 }
+pub type Follower { pub readonly leader: Size? = none, challenger: Size = 0, streak: Streak = 0 }
 
 pub fn Follower.new() -> Follower { Follower {} }
 

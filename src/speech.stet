@@ -21,11 +21,45 @@ pub fn leads<E>(
 }
 
 // The latest `quiet` frames have no lead yet, since they may turn out to be a pause.
-type Listener { trims: Trims, follower: Follower, leads: List<Lead> = [], quiet: Size = 0 }
+type Listener {
+  trims: Trims,
+  follower: Follower,
+  leads: List<Lead> = [],
+  quiet: Size = 0,
+  heard: ProofOnly<List<List<Reading>>> = proof_only([]),
+}
+  claim @heard.size == @leads.size + @quiet and follow_speech(@leads, @heard)
+  claim every frame in @leads.size..@heard.size { is_quiet(@heard[frame]) }
+  claim if @leads.last() is some(last) {
+    not last.is_pause and @follower.leader == Int(last.leader)
+  }
+
+// Nobody is live in a pause. Where a seat's row begins, which is where its lead differs from the
+// frame before, its microphone is live.
+spec fn follow_speech(leads: [Lead], heard: [List<Reading>]) -> Bool {
+  leads.size <= heard.size and every frame, lead in leads {
+    if lead.is_pause {
+      is_quiet(heard[frame])
+    } else if frame == 0 or leads[frame - 1] != lead {
+      is_live(lead.leader, heard[frame])
+    }
+  }
+}
+
+spec fn is_live(track: Int, readings: [Reading]) -> Bool {
+  readings.get(track) is some(reading) and reading.energy > 8 * reading.background
+}
+
+spec fn is_quiet(readings: [Reading]) -> Bool {
+  every track in 0..readings.size { not is_live(track, readings) }
+}
 
 fn Listener.new(take trims: Trims) -> Listener { Listener { trims, follower: Follower() } }
 
 fn Listener.hear(edit self, readings: [Reading]) {
+  claim @heard == old @heard + [readings]
+
+  @heard = proof_only(@heard + [readings])
   levels = List.filled_by(readings.size, track => @trims.apply(track, readings[track].level()))
   challenger = challenger_among(readings, levels) else {
     @follower.end_streak()
@@ -43,6 +77,8 @@ fn Listener.hear(edit self, readings: [Reading]) {
 }
 
 fn Listener.finish(self) -> List<Lead> {
+  claim result.size == @heard.size and follow_speech(result, @heard)
+
   @leads + List.filled(@quiet, quiet_lead(@leads, is_pause: true))
 }
 
@@ -53,6 +89,16 @@ fn quiet_lead(earlier: [Lead], is_pause: Bool) -> Lead {
 
 // The live track with the highest level, and the earlier on a tie.
 fn challenger_among(readings: [Reading], levels: [Level]) -> Size? {
+  require levels.size == readings.size
+  claim (result is none) == is_quiet(readings)
+  claim if result is some(found) {
+    is_live(found, readings) and every track, level in levels {
+      if is_live(track, readings) {
+        level < levels[found] or (level == levels[found] and found <= track)
+      }
+    }
+  }
+
   var best: Size? = none
   for track, reading in readings {
     if not reading.is_live() { continue }
