@@ -127,6 +127,7 @@ fn write_files(edit archive: Archive, staging: Path) {
   while archive.next_block() is some(block) {
     invariant archive.meeting() == meeting and player.meeting == meeting
     invariant player.blocks_played == archive.decoder.blocks_read
+    invariant timeline.seats.size == frames_in(archive.decoder.blocks_read, meeting)
     invariant files.size == meeting.tracks.size and every i, track in meeting.tracks {
       files[i].missing
         == track.length
@@ -134,7 +135,7 @@ fn write_files(edit archive: Archive, staging: Path) {
     }
 
     add_samples(player.play(block), edit files)
-    for frame in block.frames { timeline.add_frame(frame.seat()) }
+    timeline.add_block(block)
   }
 
   for file in files { file.finish() }

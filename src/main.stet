@@ -88,7 +88,10 @@ fn inspect(path: Path) {
 fn print_talk_time(path: Path) {
   var opened = archive.open(path), timeline = Timeline()
   while opened.next_block() is some(block) {
-    for frame in block.frames { timeline.add_frame(frame.seat()) }
+    invariant timeline.seats.size
+      == container.frames_in(opened.decoder.blocks_read, opened.meeting())
+
+    timeline.add_block(block)
   }
 
   io.write_stdout(talk.csv(timeline.rows(opened.meeting()), opened.meeting()))

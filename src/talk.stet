@@ -25,6 +25,13 @@ pub fn csv(rows: [Row], meeting: Meeting) -> Text {
 }
 
 fn totals_of(rows: [Row], tracks: Size) -> Totals {
+  claim result.seats.size == tracks and every track, total in result.seats {
+    total == rows.sum(row => if row.seat == track { row.length() } else { 0 })
+  }
+
+  // No time is lost or counted twice, so the pauses have the rest.
+  claim result.seats.sum() + result.pauses == rows.sum(row => row.length())
+
   var totals = Totals { seats: List.filled(tracks, 0), pauses: 0 }
   for row in rows {
     if row.seat is some(track) {
