@@ -1,10 +1,14 @@
 #!/usr/bin/env python3
-"""Times $PROGRAM, an optimized build, on the largest inputs. Run it in an empty folder with 5 GB free."""
+"""Times $PROGRAM, an optimized build, on the largest inputs. Run it in an empty folder with 8 GB free."""
 import sys
 from pathlib import Path
 
 sys.path.insert(0, str(Path(__file__).resolve().parents[1] / "test"))
 from round_trip import check_long_meeting, check_most_tracks, record
 
-check_long_meeting(record(48000), minutes=60)
-assert check_most_tracks(seconds=4) > 1
+for options in [], ["--speech"]:
+    check_long_meeting(record(48000), 60, *options)
+
+    # The search for delays is at its slowest just under 32 kHz.
+    for tracks, sample_rate in (255, 31_999), (255, 48_000), (32, 384_000):
+        assert check_most_tracks(tracks, sample_rate, 4, *options) > 1

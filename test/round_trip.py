@@ -10,6 +10,7 @@ import sys
 import time
 import wave
 from array import array
+from decimal import Decimal
 from pathlib import Path
 
 sys.path.insert(0, str(Path(__file__).resolve().parents[1] / "demo"))
@@ -21,10 +22,10 @@ def huddle(*arguments):
     return subprocess.run(command, check=True, stdout=subprocess.PIPE, text=True).stdout
 
 
-def round_trip(label, inputs, rate, seconds):
+def round_trip(label, inputs, rate, seconds, *options):
     """Encodes and decodes into the folder `label`, checks the rate, and returns the speed."""
     started = time.monotonic()
-    huddle("encode", *inputs, "--rate", rate, "--out", f"{label}.huddle")
+    huddle("encode", *inputs, "--rate", rate, "--out", f"{label}.huddle", *options)
     huddle("decode", f"{label}.huddle", "--out", label)
     took = time.monotonic() - started
     bits = 8 * os.path.getsize(f"{label}.huddle")
@@ -83,20 +84,44 @@ def check_meeting(tracks, sample_rate, rate):
     assert "3" in direct and "5" in direct and len(direct) < 6, direct
 
 
-def check_long_meeting(tracks, minutes):
+def talk_time(label):
+    """Returns each seat's seconds by its name, and the pauses' under no name."""
+    rows = csv.DictReader(huddle("talk", f"{label}.huddle").splitlines())
+    return {row["name"]: Decimal(row["seconds"]) for row in rows}
+
+
+def check_talk_time(tracks):
+    """Dee sits by a fan, and Bo's microphone is turned up 12 dB. Neither says anything."""
+    rng = random.Random(1)
+    fan = array("h", (sample + rng.randint(-1500, 1500) for sample in tracks["dee"]))
+    loud = array("h", (4 * sample for sample in tracks["bo"]))
+    inputs = write_all({**tracks, "bo": loud, "dee": fan}, 16000)
+    round_trip("room", inputs, 96, 10, "--speech", "--trim", "2=-12")
+    spoken = talk_time("room")
+    assert spoken["bo"] == spoken["dee"] == spoken["fay"] == 0, spoken
+
+    # Eli and Cy overlap for a second, which counts once.
+    assert (spoken["anna"], spoken[""], spoken["eli"] + spoken["cy"]) == (3, 0.5, 6.5), spoken
+    assert spoken["eli"] >= 2.5 and spoken["cy"] >= 3, spoken
+
+
+def check_long_meeting(tracks, minutes, *options):
+    label = "".join(["long", *options])
     inputs = write_all({name: samples * (6 * minutes) for name, samples in tracks.items()}, 48000)
-    assert round_trip("long", inputs, 256, 60 * minutes) > 1
-    decoded = read_wav("long/6-fay.wav", 48000)
+    assert round_trip(label, inputs, 256, 60 * minutes, *options) > 1
+    assert sum(talk_time(label).values()) == 60 * minutes
+    decoded = read_wav(f"{label}/6-fay.wav", 48000)
     assert len(decoded) == 60 * minutes * 48000
     assert decoded[-480000:] == decoded[480000:960000], "the repeats have drifted"
 
 
-def check_most_tracks(seconds):
+def check_most_tracks(tracks, sample_rate, seconds, *options):
     """Unrelated noise at a high rate is the slowest case, since every track earns many bits."""
-    length = int(48000 * seconds)
-    write_wav("hall.wav", random.Random(1).randbytes(2 * 255 * length), 48000, channels=255)
-    speed = round_trip("hall", ["hall.wav"], 100_000, seconds)
-    assert len(read_wav("hall/255-hall-255.wav", 48000)) == length
+    label = "".join([f"hall-{sample_rate}", *options])
+    length = int(sample_rate * seconds)
+    write_wav("hall.wav", random.Random(1).randbytes(2 * tracks * length), sample_rate, tracks)
+    speed = round_trip(label, ["hall.wav"], 100_000, seconds, *options)
+    assert len(read_wav(f"{label}/{tracks}-hall-{tracks}.wav", sample_rate)) == length
     return speed
 
 
@@ -114,9 +139,11 @@ def check_interruption():
 
 
 if __name__ == "__main__":
-    check_meeting(record(16000), 16000, 96)
+    demo = record(16000)
+    check_meeting(demo, 16000, 96)
+    check_talk_time(demo)
     studio = record(48000)
     check_meeting(studio, 48000, 256)
     check_long_meeting(studio, minutes=2)
-    check_most_tracks(seconds=0.6)  # slow/largest.py times this, on an optimized build.
+    check_most_tracks(255, 48000, seconds=0.6)  # slow/largest.py times this, on an optimized build.
     check_interruption()
