@@ -121,6 +121,11 @@ test "whatever fails, encode leaves a whole file or none" with scenarios {
   with_recordings(() => check_all_or_nothing("encode anna.wav bo.wav -r 12 -o m"))
 }
 
+test "whatever fails in either of its two readings, --speech leaves a whole file or none"
+    with scenarios {
+  with_recordings(() => check_all_or_nothing("encode anna.wav bo.wav -r 12 --speech -o m"))
+}
+
 test "of two encodes to one file, one wins" with scenarios {
   with_recordings(() => check_concurrent("encode anna.wav -r 12 -o m", "encode bo.wav -r 9 -o m"))
 }
