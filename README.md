@@ -50,7 +50,7 @@ A microphone that's turned up can still take its neighbours' speech. **`--trim 2
     6,fay,0.000,0,0,0.000
     0,,0.500,,,
 
-`percent` leaves out the pauses. A turn goes on across gaps of under 3 seconds, and a row under 0.3 seconds neither makes nor ends one. NOTES.md has the exact rules.
+`percent` leaves out the pauses. A turn goes on across gaps of under 3 seconds in which nobody else takes one, and a row under 0.3 seconds neither makes nor ends one. NOTES.md has the exact rules.
 
 It goes by energy alone, so it has limits:
 - Two people at once count as one.
