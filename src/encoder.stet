@@ -70,6 +70,7 @@ pub fn encode<E>(
       )
     })
 
+    // Whichever core coded a block, it's in its place and within its share.
     prove every i, block in coded {
       block.span.is_block(batches * blocks + i, meeting)
         and block.body.size <= (block.span.end - block.span.first) * frame_bytes

@@ -125,6 +125,8 @@ pub fn Frame.mark_as_pause(edit self) {
 
 // The track that the timeline names here, which is none in a pause.
 pub fn Frame.seat(self) -> Size? {
+  claim (result is none) == @is_pause and if result is some(track) { track == @leader }
+
   if @is_pause { none } else { @leader }
 }
 
