@@ -1,8 +1,7 @@
 # Notes
 
 ## Open questions
-- **What if `--trim` is given more than once?** Its lists are taken as one, so a track that's in two of them is repeated. The alternative is to keep only the last, as other options do, which would drop a trim unseen.
-- **Should a muted microphone set its own background?** By the rules it does. If it's perfectly silent for over a twentieth of a stretch, its background there is 0, so any hiss in the rest of the stretch is live, and there's no pause. The alternative is to leave frames with no energy out of the sort.
+- **What if the rate can't pay for `--leader-bits N`?** The ticket doesn't say. encode refuses it like any rate that's too low: it exits with 1, writes nothing and names the lowest rate that can. Going on would break rule 3 or rule 12.
 
 ## Rules that must always hold
 1. Every track comes back exactly as long as it went in, and in step with the others.
@@ -11,18 +10,20 @@
 4. Spare bits go first to the track with the most unexplained sound.
 5. The lead follows whoever is speaking, and the leader is always coded directly.
 6. A damaged file is refused, and a run that fails never costs me a recording or passes off half a file as whole.
-7. Encoding and decoding are faster than playback for 255 tracks up to 48 kHz, and for 32 tracks above that, with `--speech` too.
+7. Encoding and decoding are faster than playback for 255 tracks up to 48 kHz, and for 32 tracks above that, with `--speech` or `--leader-bits` too.
 8. With `--speech`, every timeline row that names a seat begins at a frame where that seat's microphone is live.
 9. The seconds that `talk` prints agree with the timeline, and add up to exactly the meeting's printed length.
 10. Marking a pause drops no sound: it's coded like any other frame.
-11. Without `--speech`, encoding gives the same bytes as it did before that option, and old files still open.
+11. Without `--leader-bits`, encoding gives the same bytes as it did before that option, with `--speech` too. With neither, it gives the bytes that it did before both. Old files still open.
+12. With `--leader-bits N`, no frame's leader is stored with fewer than N bits a sample.
+13. `--leader-bits` never changes who leads, so the timeline and talk time are the same with it as without.
 
 ## Other rules
 
 ### Recordings and files
 - Input samples are 16, 24 or 32-bit integers or 32-bit floats, in WAV or RF64 files (not pipes). They're rounded to 16 bits, and tracks are exported at 16 bits. Floats beyond full scale clip, and one that isn't a number is silence.
 - A file holds 1 to 255 tracks, at 1 to 384 kHz. Tables too large for rule 7 are still accepted.
-- The rate covers the whole file, header and checksums included, over the length of the longest track. A rate that can't pay for a leader in every frame is refused, and the message gives the lowest that can. A recording with no samples fits no rate.
+- The rate covers the whole file, header and checksums included, over the length of the longest track. A rate that can't pay for a leader in every frame is refused, and the message gives the lowest that can. That counts every frame as full, at one bit a sample, or N with `--leader-bits N`. A recording with no samples fits no rate.
 - A WAV file is refused if it's cut short, or has more samples than its header says, as when its recorder died. Only other whole chunks, ID3 or APE tags, and zeros may follow the samples. Those zeros count as padding and not as silence, unless the stated size is 0.
 - A track is named after its file, with the channel's number if the file has several. A name keeps 100 bytes, and spaces and ASCII punctuation other than `-` and `.` become `_`.
 - encode replaces only an empty file or another .huddle file. It looks before it starts and when it has encoded everything, so only a file that arrives during the save's last write and sync goes unseen. decode replaces nothing, but accepts a file that already has the right bytes.
@@ -31,7 +32,9 @@
 - decode puts timeline.csv in place last. If it's killed, it may leave a `huddle-unfinished` folder or some of the tracks, and running it again finishes the job. The only files that it removes are those in that folder whose names end in `.unfinished`.
 
 ### Bits
-- The leader gets two bits per sample before any bits count as spare, or one if that's all the frame has or the second doesn't help. That comes before a second speaker's first bit. A direct track has at most 16.
+- Without `--leader-bits`, the leader gets two bits per sample before any bits count as spare, or one if that's all the frame has or the second doesn't help. That comes before a second speaker's first bit. A direct track has at most 16.
+- With `--leader-bits N`, the leader starts with N bits per sample in every frame, even in silence, in a pause or after its track has ended. Only what's left is spare, so the leader may earn more, and a second speaker may stay a copy. The format is the same, so the build before that option reads its files.
+- N is a whole number from 2 to 16. Anything else exits with 2, names `--leader-bits` and writes nothing.
 - A copy earns bits when it has more unexplained sound than any other track that could use them, and the spare bits are enough to halve it. If the neediest track can't afford its next step, the bits go to the next neediest that can.
 - A copy's unexplained sound is measured against its source's original samples. The noise from coding the source counts once, as the source's own. A microphone's constant offset counts as unexplained sound.
 - A tie for spare bits goes to the earlier track. Bits that a frame can't use pass to the next frames in its half second. The file isn't padded, so it may be under the rate.
@@ -43,14 +46,14 @@
 - Without `--speech`, the loudest microphone takes the lead at once if it has over three times the leader's energy, and otherwise after being loudest for five frames in a row. There are no pauses, and a track that has ended, or is empty, may lead while every other is perfectly silent.
 
 With `--speech`:
-- Each track's own full frames are cut into stretches of 500. A shorter remainder, and any partial last frame, belongs to the stretch before, if there is one. With a stretch's n full frames sorted by rising energy, its *background* is the energy at place n/20, rounded down and counting from 0, or 0 if n is 0.
+- Each track's own full frames are cut into stretches of 500. A shorter remainder, and any partial last frame, belongs to the stretch before, if there is one. With a stretch's n full frames sorted by rising energy, its *background* is the energy at place n/20, rounded down and counting from 0, or 0 if n is 0. Frames with no energy count too, so a muted microphone sets its own background.
 - A track is *live* in a frame whose energy is over eight times its background. Its *level*, live or not, is energy minus background, and at least 0. A track that has ended is never live.
 - A frame with no live track is *quiet*. A whole run of quiet frames is a *pause* if it has 25 or more, or begins or ends the meeting.
 - The *challenger* is the live track with the highest level, the earlier on a tie. It leads at once in the first frame, after a pause, or with over three times the leader's level. Otherwise it leads on its fifth frame in a row as challenger with a level above the leader's, so a quiet frame ends that count. Quiet frames keep the leader, who is track 1 until any track is live.
 - Each pause is a timeline row with track 0 and no name. `inspect` still shows those frames' leader.
 - The marks take a bit in every frame and a byte in the header, so the lowest rate may be a little higher. A build from before `--speech` refuses such a file as damaged.
 - `--trim 2=-12,5=3` multiplies those tracks' levels by 10^(dB/10), and changes neither who is live nor how loud a track is exported. Trims that differ by a multiple of 10 dB compare exactly, so they can tie, and others to about 15 digits.
-- Decibels are whole, from -40 to 40, and may have a `+`. A malformed list, a repeated or nonexistent track, or `--trim` without `--speech` exits with 2, names `--trim` and writes nothing.
+- Repeated `--trim` lists are taken as one. Decibels are whole, from -40 to 40, and may have a `+`. A malformed list, a repeated or nonexistent track, or `--trim` without `--speech` exits with 2, names `--trim` and writes nothing.
 
 ### Talk time
 - `talk` works from the timeline's rows and their printed times, which are rounded up to a millisecond. It prints a row for every track in order, and always a last one for the pauses.
