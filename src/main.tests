@@ -304,6 +304,21 @@ test "a plain encoding has the bytes that it always had" with scenarios {
   })
 }
 
+// These are of the files that the build before `--leader-bits` wrote.
+test "an encoding with --speech has the bytes that it always had" with scenarios {
+  with_trial(() => {
+    (options, size, checksum) = each(
+      ("--rate 9", 9168, 0x1d4b_7e92),
+      ("--rate 24", 24_274, 0x2eeb_a712),
+      ("--rate 60 --trim 2=-6", 27_701, 0x4d15_1ddd),
+    )
+
+    encode_trial("--speech {options}")
+    file = read_file_bytes("m") else panic("it was written")
+    expect file.size == size and crc.crc32(0, file) == checksum
+  })
+}
+
 fn talk_time(rows: [Str]) -> CommandResult {
   CommandResult { stdout: "track,name,seconds,percent,turns,longest\n{rows.join("\n")}\n" }
 }
