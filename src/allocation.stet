@@ -1,7 +1,7 @@
-// Shares one frame's bits among its tracks. At first the leader has two bits for each sample, or
-// one if that's all there is, and every other track is a copy of it. Then, a step at a time, the
-// track with the most unexplained sound gets the fewest bits that halve it, until none can afford a
-// step.
+// Shares one frame's bits among its tracks. At first the leader has the bits for each sample that
+// were asked for, or else one or two, and every other track is a copy of it. Then, a step at a
+// time, the track with the most unexplained sound gets the fewest bits that halve it, until none
+// can afford a step.
 part fairness
 
 import ./echo { Echo }
@@ -28,10 +28,17 @@ data Bid { unexplained: Energy, width: Width, cost: Int }
 // and after each step.
 pub data Allocated { frame: Frame, spare: Size, history: ProofOnly<List<List<Choice>>> }
 
-pub fn allocate(tracks: [Excerpt], leader: Size, layout: Layout, bits: Size) -> Allocated {
+// The leader gets at least `leader_width` bits for each sample, even if fewer would do as well.
+pub fn allocate(
+  tracks: [Excerpt],
+  leader: Size,
+  layout: Layout,
+  bits: Size,
+  leader_width: Width = 1,
+) -> Allocated {
   require leader < tracks.size <= meeting.max_tracks
   proved require if tracks.get(leader) is some(leading) {
-    bits >= layout.fewest_bits(tracks.size, leading.size)
+    bits >= layout.fewest_bits(tracks.size, leading.size, leader_width)
   }
 
   proved require tracks.size <= 1 << layout.index_bits
@@ -41,21 +48,20 @@ pub fn allocate(tracks: [Excerpt], leader: Size, layout: Layout, bits: Size) -> 
   claim result.frame.leader == leader and result.frame.has_sizes(tracks.map(track => track.size))
 
   // The frame is reached by fair steps alone, and bits are left over only if no track can use them.
-  claim result.history.first() is some(first) and is_start(first, leader)
+  claim result.history.first() is some(first) and is_start(first, leader, leader_width)
   claim is_fair(result.history, tracks, layout, bits)
   claim result.history.last() is some(last) and last == choices_in(result.frame.roles)
   claim is_finished(choices_in(result.frame.roles), tracks, layout, result.spare)
 
-  has_second_bit =
-    bits >= layout.fewest_bits(tracks.size, tracks[leader].size) + tracks[leader].size
-  var (choices, seats) = start_with(leader, tracks, has_second_bit)
+  has_second_bit = bits >= layout.fewest_bits(tracks.size, tracks[leader].size, 2)
+  var (choices, seats) = start_with(leader, leader_width, tracks, has_second_bit)
   var spare: Size = bits - layout.head_bits() - choices.sum(choice => choice.bits(layout))
   spec var history = [choices][..]
   loop {
     // The seats' figures stay true, so the best bid is a fair step.
     invariant are_up_to_date(seats, choices, tracks) and is_fair(history, tracks, layout, bits)
     invariant history.size > 0
-      and is_start(history[0], leader)
+      and is_start(history[0], leader, leader_width)
       and history[history.size - 1] == choices
     invariant choices[leader] is :direct(_, _) and bits_of(choices, layout) + spare == bits
 
@@ -176,25 +182,22 @@ fn Choice.bits(self, layout: Layout) -> Size {
 // One bit has only one size of step, so the leader gets a second before any bits count as spare.
 fn start_with(
   leader: TrackIndex,
+  leader_width: Width,
   tracks: [Excerpt],
   has_second_bit: Bool,
 ) -> (List<Choice>, List<Seat>) {
   require leader < tracks.size
-  claim are_up_to_date(result.1, result.0, tracks) and is_start(result.0, leader)
+  claim are_up_to_date(result.1, result.0, tracks) and is_start(result.0, leader, leader_width)
 
   var choices = List<Choice>(), seats = List<Seat>()
   for i, track in tracks {
-    invariant choices.size == seats.size == i and is_start(choices, leader)
+    invariant choices.size == seats.size == i and is_start(choices, leader, leader_width)
     invariant every j, seat in seats { seat.is_up_to_date(j, choices[j], tracks) }
 
     if i == leader {
       ladder = ladder_of(i, tracks)
-      width = if has_second_bit and ladder.unexplained_at(2) < ladder.unexplained_at(1) {
-        2
-      } else {
-        1
-      }
-
+      earns_second_bit = has_second_bit and ladder.unexplained_at(2) < ladder.unexplained_at(1)
+      width = if leader_width == 1 and earns_second_bit { 2 } else { leader_width }
       choices.push(:direct(width, track.size))
       seats.push(Seat { unexplained: ladder.unexplained_at(width), ladder })
     } else {

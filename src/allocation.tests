@@ -6,7 +6,7 @@ import ./sounds { heard, mixed, speech }
 const reach = 20
 const size = 100
 const layout = Layout { index_bits: 2, delay_bits: 5, reach }
-const fewest = layout.fewest_bits(4, size)
+const fewest = layout.fewest_bits(4, size, 1)
 
 // Seat 1 is beside the first speaker at seat 0, and seat 3 beside the second at seat 2.
 fn table_with(second_peak: F64, seed: u64 = 1) -> List<List<i16>> {
@@ -64,6 +64,29 @@ test "the leader's second bit comes before a second speaker's first" {
 test "silence takes no spare bits" {
   microphones = List.filled(4, sounds.silence(reach + size))
   expect allocate(excerpts(microphones), 3, layout, fewest + 5000).spare == 5000
+}
+
+test "the width that's asked for the leader comes first, so a second speaker may stay a copy" {
+  microphones = table_with(7000.0)
+  tracks = excerpts(microphones)
+  expect widths(allocate(tracks, 0, layout, fewest + 4 * size, leader_width: 5).frame.roles)
+    == [5, 0, 0, 0]
+  expect widths(allocate(tracks, 0, layout, fewest + 6 * size, leader_width: 5).frame.roles)
+    == [5, 0, 1, 0]
+}
+
+test "the leader may earn more than the width that's asked for" {
+  microphones = table_with(0.0)
+  allocated = allocate(excerpts(microphones), 0, layout, fewest + 6 * size, leader_width: 5)
+  expect widths(allocated.frame.roles) == [7, 0, 0, 0]
+}
+
+test "even a silent leader has the width that's asked for" {
+  microphones = List.filled(4, sounds.silence(reach + size))
+  width = each(2..=16)
+  allocated = allocate(excerpts(microphones), 3, layout, fewest + 5000, width)
+  expect widths(allocated.frame.roles) == [0, 0, 0, width]
+  expect allocated.spare == 5000 - (width - 1) * size
 }
 
 test "the neediest track that can be paid wins, and the first of a tie" {
@@ -133,15 +156,21 @@ const small_layout = Layout { index_bits: 4, delay_bits: 4, reach: plain.reach }
 const small_window = plain.reach + plain.frame_size
 
 // The sounds have to be quiet, so that the encoder's sums in F32 are as exact as the model's.
-fn stored_as_modeled(tracks: [Microphone], leader: Size, spare: Size) -> List<Stored> {
-  bits = plain.bits_of(List.filled_by(tracks.size, i => Int(i == leader)), tracks) + spare
-  allocated = allocate(tracks.map(track => track.excerpt()), leader, small_layout, bits)
+fn stored_as_modeled(
+  tracks: [Microphone],
+  leader: Size,
+  spare: Size,
+  leader_bits: Width? = none,
+) -> List<Stored> {
+  width = leader_bits else 1
+  bits = plain.bits_of(List.filled_by(tracks.size, i => width * Int(i == leader)), tracks) + spare
+  allocated = allocate(tracks.map(track => track.excerpt()), leader, small_layout, bits, width)
   stored = allocated.frame.roles.map(role => match role {
     :direct(direct) => Stored.direct(direct.tuning.width)
     :copied(copied) => Stored.copied(copied)
   })
 
-  expect (stored, allocated.spare) == plain.allocate(tracks, leader, bits)
+  expect (stored, allocated.spare) == plain.allocate(tracks, leader, bits, leader_bits)
   stored
 }
 
@@ -162,6 +191,7 @@ test "any table matches a model that measures for itself" (seed: u64) {
 
   for most in [40, 100 * seats, 300 * seats] {
     _ = stored_as_modeled(tracks, rng.below(seats), rng.below(most))
+    _ = stored_as_modeled(tracks, rng.below(seats), rng.below(most), rng.between(2, 16))
   }
 }
 

@@ -35,7 +35,8 @@ pub fn frame_bytes(meeting: Meeting, rate: Rate) -> Size {
   }
 
   // A rate is only refused if it can't pay for a leader in every frame, counting the last as full.
-  spec fewest = Layout(meeting).fewest_bits(meeting.tracks.size, meeting.frame_size()).ceil_div(8)
+  spec fewest =
+    Layout(meeting).fewest_bits(meeting.tracks.size, meeting.frame_size(), 1).ceil_div(8)
   spec smallest_file = container.overhead(meeting) + meeting.frame_count() * fewest
   claim succeeds == fits(smallest_file, meeting, rate)
   claim if succeeds { result >= fewest }
@@ -46,7 +47,7 @@ pub fn frame_bytes(meeting: Meeting, rate: Rate) -> Size {
   frames = i128(meeting.frame_count())
   overhead = i128(container.overhead(meeting))
   allowed = 125 * i128(rate) * length / meeting.sample_rate
-  fewest_bits = Layout(meeting).fewest_bits(meeting.tracks.size, meeting.frame_size())
+  fewest_bits = Layout(meeting).fewest_bits(meeting.tracks.size, meeting.frame_size(), 1)
   needed = overhead + frames * fewest_bits.ceil_div(8)
   if allowed < needed {
     fail Unaffordable.needs_rate(Int((needed * meeting.sample_rate - 1) / (125 * length) + 1))

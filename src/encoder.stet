@@ -156,7 +156,7 @@ fn Batch.encode_block(
   frame_bytes: Size,
 ) -> CodedBlock {
   proved require 8 * frame_bytes
-    >= Layout(meeting).fewest_bits(meeting.tracks.size, meeting.frame_size())
+    >= Layout(meeting).fewest_bits(meeting.tracks.size, meeting.frame_size(), 1)
   require leads.size == span.end - span.first
   claim result.span == span
 

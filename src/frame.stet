@@ -79,11 +79,11 @@ pub fn voice_bits(width: Width, size: FrameSize) -> Size {
 
 pub fn Layout.echo_bits(self) -> Size { 1 + @index_bits + @delay_bits + gain_bits }
 
-// What a frame takes if its leader has one bit for each sample, and all other tracks are copies.
-pub fn Layout.fewest_bits(self, tracks: Size, leader_size: FrameSize) -> Size {
+// What a frame takes if its leader has this width, and all other tracks are copies.
+pub fn Layout.fewest_bits(self, tracks: Size, leader_size: FrameSize, width: Width) -> Size {
   require 1 <= tracks <= meeting.max_tracks
 
-  @head_bits() + voice_bits(1, leader_size) + (tracks - 1) * @echo_bits()
+  @head_bits() + voice_bits(width, leader_size) + (tracks - 1) * @echo_bits()
 }
 
 pub spec fn Layout.role_bits(self, role: Role) -> Int {

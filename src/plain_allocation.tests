@@ -5,7 +5,7 @@ import ./echo { Echo }
 import ./excerpt { Excerpt }
 import ./ladder { Ladder }
 import ./sounds { energy, silence, squared_error }
-import ./voice { Tuning, Voice }
+import ./voice { Tuning, Voice, Width }
 
 pub const reach = 16
 pub const frame_size = 20
@@ -30,11 +30,17 @@ pub fn bits_of(widths: [Int], tracks: [Microphone]) -> Int {
 }
 
 // Returns how each track is stored, and the bits that are left.
-pub fn allocate(tracks: [Microphone], leader: Size, bits: Size) -> (List<Stored>, Int) {
+pub fn allocate(
+  tracks: [Microphone],
+  leader: Size,
+  bits: Size,
+  leader_bits: Width?,
+) -> (List<Stored>, Int) {
   errors = tracks.map(errors_by_width)
   var widths = List.filled(tracks.size, 0), directs: List<Size> = [leader]
   widths[leader] = 2
   if bits_of(widths, tracks) > bits or errors[leader][1] >= errors[leader][0] { widths[leader] = 1 }
+  if leader_bits is some(asked) { widths[leader] = asked }
 
   copies = tracks.map(
     track => List.filled_by(tracks.size, source => best_copy(track, tracks[source], source))
