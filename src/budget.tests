@@ -11,9 +11,10 @@ test "a second at 64 kbit/s, worked by hand" {
 
 test "a refusal names the lowest rate that works" {
   meeting = meeting_of(each(1, 8, 255), each(1000, 11_025, 384_000), each(1, 961, 1 << 40))
-  lowest = frame_bytes(meeting, 1) catch :needs_rate(rate) { rate }
-  expect frame_bytes(meeting, u32(lowest) - 1) fails :needs_rate(_)
-  expect 8 * frame_bytes(meeting, u32(lowest)) > meeting.frame_size()
+  width = each(1, 2, 5, 16)
+  lowest = frame_bytes(meeting, 1, width) catch :needs_rate(rate) { rate }
+  expect frame_bytes(meeting, u32(lowest) - 1, width) fails :needs_rate(_)
+  expect 8 * frame_bytes(meeting, u32(lowest), width) > width * meeting.frame_size()
 }
 
 test "the highest rate and the longest meeting don't overflow" {

@@ -12,6 +12,7 @@ import ./leader { Follower, Lead }
 import ./meeting { Energy, Length, Meeting }
 import ./speech
 import ./trim { Trims }
+import ./voice { Width }
 
 // A batch has at least this many blocks, to keep a few cores busy.
 const min_batch_blocks = 4
@@ -23,10 +24,12 @@ data CodedBlock { span: Span, body: List<u8>, frames: ProofOnly<List<Frame>> }
 
 // `read(from, to)` returns those samples of each track, with zeros for any that are before its
 // start or after its end. The file's bytes are passed to `add`. If the meeting marks pauses, its
-// leaders are chosen by speech, with these trims, and otherwise by loudness.
+// leaders are chosen by speech, with these trims, and otherwise by loudness. They get at least
+// `leader_width` bits for each sample, and a rate that can't pay for that is refused.
 pub fn encode<E>(
   meeting: Meeting,
   rate: Rate,
+  leader_width: Width,
   trims: Trims,
   read: fn(Int, Int) -> List<List<i16>> fails E,
   add: fn([u8]) fails E,
@@ -39,7 +42,7 @@ pub fn encode<E>(
   // All the bytes that are handed over fit the rate.
   claim if succeeds { budget.fits(bytes_handed_over(), meeting, rate) }
 
-  frame_bytes = budget.frame_bytes(meeting, rate)
+  frame_bytes = budget.frame_bytes(meeting, rate, leader_width)
   frame_size = meeting.frame_size()
   blocks = max(batch_samples / (meeting.tracks.size * block_frames * frame_size), min_batch_blocks)
   spoken: List<Lead>? = if meeting.marks_pauses {
@@ -66,6 +69,7 @@ pub fn encode<E>(
         meeting,
         part,
         leads[part.first - span.first..part.end - span.first],
+        leader_width,
         frame_bytes,
       )
     })
@@ -153,10 +157,11 @@ fn Batch.encode_block(
   meeting: Meeting,
   span: Span,
   leads: [Lead],
+  leader_width: Width,
   frame_bytes: Size,
 ) -> CodedBlock {
   proved require 8 * frame_bytes
-    >= Layout(meeting).fewest_bits(meeting.tracks.size, meeting.frame_size(), 1)
+    >= Layout(meeting).fewest_bits(meeting.tracks.size, meeting.frame_size(), leader_width)
   require leads.size == span.end - span.first
   claim result.span == span
 
@@ -181,8 +186,9 @@ fn Batch.encode_block(
     invariant have_leads(frames, leads)
 
     lead = leads[number - span.first]
+    bits = spare + 8 * frame_bytes
     var allocated =
-      allocation.allocate(@excerpts(meeting, number), lead.leader, layout, spare + 8 * frame_bytes)
+      allocation.allocate(@excerpts(meeting, number), lead.leader, layout, bits, leader_width)
     if lead.is_pause { allocated.frame.mark_as_pause() }
     allocated.frame.write(edit out)
     spec frames += [allocated.frame]

@@ -17,6 +17,40 @@ test "the file never exceeds the rate" (tracks: Tracks, extra: u8) {
   }
 }
 
+fn frames_of(file: [u8]) -> List<Frame> { blocks_of(file).1.flat_map(block => block.frames) }
+
+fn leads_of(file: [u8]) -> List<(Size, Bool)> {
+  frames_of(file).map(frame => (frame.leader, frame.is_pause))
+}
+
+test "wider leaders are the same leaders, and still fit the rate" (
+  tracks: Tracks,
+  leader_width: Width,
+  by_speech: Bool,
+  extra: u8,
+) {
+  length = tracks.map(track => track.size).max() else panic("there is a track")
+  if length == 0 {
+    expect encoded(tracks, 1000, 64, leader_width: leader_width) fails :no_samples
+    return
+  }
+
+  lowest = lowest_rate(tracks, 1000, by_speech, leader_width)
+  for rate in [lowest, lowest + extra] {
+    file = encoded(tracks, 1000, rate, speech: by_speech, leader_width: leader_width)
+    expect 8 * file.size <= rate * length
+    expect leads_of(file) == leads_of(encoded(tracks, 1000, rate, speech: by_speech))
+    for frame in frames_of(file) {
+      expect frame.roles[frame.leader] is :direct(direct) and direct.tuning.width >= leader_width
+    }
+  }
+}
+
+test "silence comes back silent, however wide its leader is" {
+  tracks = [silence(each(0, 7, 50)), silence(50)]
+  expect decoded(encoded(tracks, 1000, 64, leader_width: each(2..=16))) == tracks
+}
+
 test "sound that could use more bits gets nearly all of the rate, and no more" {
   tracks = [sounds.noise(1, 8000, 9000), sounds.noise(2, 8000, 5000), sounds.speech(3, 8000)]
   rate = each(lowest_rate(tracks, 8000), 21, 64, 200)

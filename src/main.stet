@@ -57,7 +57,7 @@ fn encode(inputs: [Path], options: Encode, out: Path) {
   if not may_replace(out) { fail left_alone(out) }
 
   io.save_with(out, add => {
-    encoder.encode(meeting, options.rate, trims, (from, to) => table.read(from, to), add)
+    encoder.encode(meeting, options.rate, 1, trims, (from, to) => table.read(from, to), add)
 
     // Another program may have put a file there meanwhile.
     if not may_replace(out) { fail left_alone(out) }

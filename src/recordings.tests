@@ -6,6 +6,7 @@ import ./encoder
 import ./meeting { Meeting, SampleRate, Track }
 import ./player { Player }
 import ./trim { Trims }
+import ./voice { Width }
 
 pub fn meeting_of(tracks: [List<i16>], sample_rate: SampleRate, speech: Bool = false) -> Meeting {
   Meeting {
@@ -15,11 +16,14 @@ pub fn meeting_of(tracks: [List<i16>], sample_rate: SampleRate, speech: Bool = f
   }
 }
 
-pub fn lowest_rate(tracks: [List<i16>], sample_rate: SampleRate, speech: Bool = false) -> Rate {
-  _ = budget.frame_bytes(meeting_of(tracks, sample_rate, speech), 1) catch :needs_rate(rate) {
-    return u32(rate)
-  }
-
+pub fn lowest_rate(
+  tracks: [List<i16>],
+  sample_rate: SampleRate,
+  speech: Bool = false,
+  leader_width: Width = 1,
+) -> Rate {
+  meeting = meeting_of(tracks, sample_rate, speech)
+  _ = budget.frame_bytes(meeting, 1, leader_width) catch :needs_rate(rate) { return u32(rate) }
   1
 }
 
@@ -29,11 +33,13 @@ pub fn encoded(
   rate: Rate,
   batch_samples: Size = 1 << 20,
   speech: Bool = false,
+  leader_width: Width = 1,
 ) -> List<u8> {
   var file = List<u8>()
   encoder.encode(
     meeting_of(tracks, sample_rate, speech),
     rate,
+    leader_width,
     Trims(),
     (from, to) => tracks.map(
       samples => List.filled_by(to - from, i => samples.get(from + i) else 0)
