@@ -34,7 +34,7 @@
 ### Bits
 - Without `--leader-bits`, the leader gets two bits per sample before any bits count as spare, or one if that's all the frame has or the second doesn't help. That comes before a second speaker's first bit. A direct track has at most 16.
 - With `--leader-bits N`, the leader starts with N bits per sample in every frame, even in silence, in a pause or after its track has ended. Only what's left is spare, so the leader may earn more, and a second speaker may stay a copy. The format is the same, so the build before that option reads its files.
-- N is a whole number from 2 to 16. Anything else exits with 2, names `--leader-bits` and writes nothing.
+- N is a whole number from 2 to 16. Anything else exits with 2, names `--leader-bits` and writes nothing. If the option is repeated, only the last is read, as with `--rate`.
 - A copy earns bits when it has more unexplained sound than any other track that could use them, and the spare bits are enough to halve it. If the neediest track can't afford its next step, the bits go to the next neediest that can.
 - A copy's unexplained sound is measured against its source's original samples. The noise from coding the source counts once, as the source's own. A microphone's constant offset counts as unexplained sound.
 - A tie for spare bits goes to the earlier track. Bits that a frame can't use pass to the next frames in its half second. The file isn't padded, so it may be under the rate.

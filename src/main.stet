@@ -15,6 +15,7 @@ import ./microphones
 import ./talk
 import ./timeline { Timeline }
 import ./trim { BadTrim }
+import ./voice
 
 // Compresses a table of microphones by following whoever is speaking.
 data Options { command: Command }
@@ -26,12 +27,16 @@ type Command =
   | talk(file: cli.File)            // print how long each seat spoke, and in how many turns, as CSV
 
 type Files = List<cli.File> where it.size > 0
+type LeaderBits = Int where 2 <= it <= voice.max_width
 
 data Encode {
   rate: Rate,        // the most that the whole file may take, in kbit/s
   out: cli.File,     // the file to write
   speech: Bool,      // follow speech above each microphone's background, and mark pauses
   trim: List<Text>,  // with --speech, count these tracks as louder or quieter, as in 2=-12,5=3
+
+  // give every frame's leader at least this many bits a sample
+  leader_bits: LeaderBits?,
 }
 
 data Decode {
@@ -41,7 +46,10 @@ data Decode {
 Options is cli.Cli { command as "COMMAND" }
 
 Encode is cli.Cli {
-  rate as "-r --rate KBITS", out as "-o --out FILE", trim as "--trim TRACK=DB,..."
+  rate as "-r --rate KBITS",
+  out as "-o --out FILE",
+  trim as "--trim TRACK=DB,...",
+  leader_bits as "--leader-bits N"
 }
 
 Decode is cli.Cli { out as "-o --out FOLDER" }
@@ -54,10 +62,18 @@ fn encode(inputs: [Path], options: Encode, out: Path) {
   table = microphones.open(inputs)
   trims.check_tracks(table.meeting.tracks.size)
   meeting = Meeting { ..table.meeting, marks_pauses: options.speech }
+  leader_width = options.leader_bits else 1
   if not may_replace(out) { fail left_alone(out) }
 
   io.save_with(out, add => {
-    encoder.encode(meeting, options.rate, 1, trims, (from, to) => table.read(from, to), add)
+    encoder.encode(
+      meeting,
+      options.rate,
+      leader_width,
+      trims,
+      (from, to) => table.read(from, to),
+      add,
+    )
 
     // Another program may have put a file there meanwhile.
     if not may_replace(out) { fail left_alone(out) }

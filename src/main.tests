@@ -411,3 +411,135 @@ test "a wrong trim is a wrong command line, and nothing is written" with scenari
     expect read_file_bytes("m") is none
   })
 }
+
+// Six frames of a seller and a customer at 1050 Hz, with a silent frame at each end.
+fn with_sale(scene: fn()) {
+  seller: List<i16> = [
+    7680, 19200, 17664, 4096, 12032, 19712, 15360, 18944, 2048, 19712, 256, 15360, 8448, 17920,
+    7424, 6144, 15360, 17664, 17920, 15360, 12800, 4864, 7424, 4864, 16896, 12544, 256, 2048, 5120,
+    19200, 1280, 9728, 768, 8704, 15360, 19456, 12544, 13824, 12800, 18688, 14336, 4352, 11776,
+    3072, 1088, 5376, 17728, 8448, 8768, 14080, 12032, 15936, 16384, 14080, 21056, 12608, 19520,
+    20032, 15360, 19776, 7424, 12096, 768, 9216, 19968, 7424, 12544, 17664, 19456, 19968, 4352,
+    9280, 19712, 9280, 9216, 5184, 3328, 16960, 16128, 4352, 12800, 3904, 15424, 6400, 2304, 2112,
+    256, 2368, 2048, 1088, 1600, 832, 1088, 1600, 1024, 2112, 1088, 2112, 1344, 0, 1536, 2368, 1280,
+    64, 1536, 2368, 2368, 512, 64, 1344, 1856, 1280, 1280, 2304, 1088, 1856, 64, 2368, 64, 64, 1344,
+    1024, 1856, 1088, 2368, 0,
+  ]
+
+  customer: List<i16> = [
+    0, 0, 1792, 4672, 4416, 1024, 2880, 4928, 3840, 4608, 512, 4928, 64, 3840, 2112, 4352, 1856,
+    1536, 3840, 4416, 4352, 3840, 3072, 1088, 1856, 1088, 4096, 3136, 64, 512, 1280, 4672, 320,
+    2304, 64, 2048, 3840, 4864, 3136, 3328, 3072, 4672, 3840, 5696, 9728, 7424, 2048, 1600, 13632,
+    11584, 2624, 9536, 11776, 8768, 13056, 7488, 12864, 6656, 4864, 9472, 3328, 5632, 3392, 12352,
+    8768, 2624, 8000, 7936, 7232, 14400, 8768, 6912, 1344, 6976, 9792, 7936, 4352, 6976, 6656,
+    11328, 12352, 6720, 12544, 9472, 4864, 11072, 8192, 4352, 6912, 3840, 4864, 6912, 4096, 8448,
+    4864, 8960, 5376, 0, 6656, 9472, 5120, 256, 6144, 9984, 9472, 2048, 768, 5376, 7424, 5632, 5632,
+    9728, 4352, 7936, 256, 9472, 768, 256, 5888, 4096, 7424, 4864, 9472, 0, 0, 0,
+  ]
+
+  scenarios.run(main, autostart: false, () => {
+    write_file("seller.wav", wav_of(silence(21) + seller + silence(21), 1050))
+    write_file("customer.wav", wav_of(silence(21) + customer + silence(21), 1050))
+    scene()
+  })
+}
+
+fn encode_sale(options: Str) -> CommandResult {
+  run_command("encode seller.wav customer.wav {options} --out m")
+}
+
+test "--leader-bits pays the leader first, even in silence" with scenarios {
+  with_sale(() => {
+    expect encode_sale("--rate 15 --leader-bits 8") == CommandResult {}
+    listed = run_command("inspect m")
+    expect listed.exit_code == 0
+    expect listed.stdout == """
+      start,track,role,bits,source,delay,gain
+      0.000,1,leader,8,,,
+      0.000,2,copy,0,1,0,0.000
+      0.020,1,leader,8,,,
+      0.020,2,copy,0,1,2,0.246
+      0.040,1,leader,8,,,
+      0.040,2,copy,0,1,2,0.246
+      0.060,1,leader,8,,,
+      0.060,2,copy,0,1,2,0.539
+      0.080,1,leader,8,,,
+      0.080,2,copy,0,1,10,0.535
+      0.100,1,copy,0,2,2,0.223
+      0.100,2,leader,8,,,
+      0.120,1,copy,0,2,2,0.242
+      0.120,2,leader,8,,,
+      0.140,1,copy,0,2,0,0.000
+      0.140,2,leader,8,,,
+
+      """
+  })
+}
+
+test "--leader-bits holds in pauses, and what's left is shared" with scenarios {
+  with_sale(() => {
+    expect encode_sale("--rate 100 --speech --leader-bits 16") == CommandResult {}
+    listed = run_command("inspect m")
+    expect listed.exit_code == 0
+    expect listed.stdout == """
+      start,track,role,bits,source,delay,gain
+      0.000,1,leader,16,,,
+      0.000,2,copy,0,1,0,0.000
+      0.020,1,leader,16,,,
+      0.020,2,direct,14,,,
+      0.040,1,leader,16,,,
+      0.040,2,direct,14,,,
+      0.060,1,leader,16,,,
+      0.060,2,direct,15,,,
+      0.080,1,leader,16,,,
+      0.080,2,direct,15,,,
+      0.100,1,direct,13,,,
+      0.100,2,leader,16,,,
+      0.120,1,direct,13,,,
+      0.120,2,leader,16,,,
+      0.140,1,copy,0,2,0,0.000
+      0.140,2,leader,16,,,
+
+      """
+    expect run_command("talk m")
+      == talk_time(["1,seller,0.080,67,0,0.000", "2,customer,0.040,33,0,0.000", "0,,0.040,,,"])
+  })
+}
+
+test "--leader-bits changes neither the timeline nor talk time" with scenarios {
+  with_trial(() => {
+    options = each("--rate 24", "--rate 24 --speech", "--rate 24 --speech --trim 2=-6")
+    encode_trial(options)
+    expect run_command("decode m -o without") == CommandResult {}
+    talk_without = run_command("talk m")
+
+    encode_trial("{options} --leader-bits {each(2, 16)}")
+    expect run_command("decode m -o with") == CommandResult {}
+    expect read_file("with/timeline.csv") == read_file("without/timeline.csv")
+    expect run_command("talk m") == talk_without
+  })
+}
+
+test "a rate that can't pay for --leader-bits is refused, and an earlier file is kept"
+    with scenarios {
+  with_sale(() => {
+    too_low = refusal("the rate is too low: these tracks need at least 15 kbit/s")
+    expect encode_sale("--rate 14 --leader-bits 8") == too_low
+    expect read_file_bytes("m") is none
+
+    expect encode_sale("--rate 14") == CommandResult {}
+    earlier = read_file_bytes("m")
+    expect encode_sale("--rate 14 --leader-bits 8") == too_low
+    expect read_file_bytes("m") == earlier
+  })
+}
+
+test "a wrong --leader-bits is a wrong command line, and nothing is written" with scenarios {
+  with_sale(() => {
+    value = each(" 1", " 17", " 4.5", " 0", " -3", " five", " 18446744073709551621", "=", "")
+    refused = encode_sale("--rate 100 --leader-bits{value}")
+    expect refused.exit_code == 2 and refused.stdout == ""
+    expect refused.stderr.contains("--leader-bits")
+    expect read_file_bytes("m") is none
+  })
+}
