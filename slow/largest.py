@@ -6,7 +6,7 @@ from pathlib import Path
 sys.path.insert(0, str(Path(__file__).resolve().parents[1] / "test"))
 from round_trip import check_long_meeting, check_most_tracks, record
 
-for options in [], ["--speech"]:
+for options in [], ["--speech"], ["--speech", "--leader-bits=5"]:
     check_long_meeting(record(48000), 60, *options)
 
     # The search for delays is at its slowest just under 32 kHz.

@@ -105,6 +105,28 @@ def check_talk_time(tracks):
     assert spoken["eli"] >= 2.5 and spoken["cy"] >= 3, spoken
 
 
+def check_lively_room(tracks):
+    """Each seat also hears the room, too late for a copy to explain, so the listeners earn bits."""
+    room = [sum(samples) // 16 for samples in zip(*tracks.values())]
+    lively = {
+        name: array("h", map(sum, zip(samples, [0] * (300 * number) + room)))
+        for number, (name, samples) in enumerate(tracks.items(), 1)
+    }
+    inputs = write_all(lively, 16000)
+    round_trip("lively", inputs, 96, 10)
+    round_trip("clear", inputs, 96, 10, "--leader-bits", 5)
+
+    # Each speaks alone at these times.
+    for number, name, start, end in [(1, "anna", 0, 3), (5, "eli", 4, 6), (3, "cy", 8, 10)]:
+        turn = slice(start * 16000, end * 16000)
+        before, after = (
+            snr(lively[name][turn], read_wav(f"{label}/{number}-{name}.wav", 16000)[turn])
+            for label in ["lively", "clear"]
+        )
+        print(f"  {name}: {before:.1f} dB, and {after:.1f} dB with five bits")
+        assert after > max(35, before + 6)
+
+
 def check_long_meeting(tracks, minutes, *options):
     label = "".join(["long", *options])
     inputs = write_all({name: samples * (6 * minutes) for name, samples in tracks.items()}, 48000)
@@ -142,6 +164,7 @@ if __name__ == "__main__":
     demo = record(16000)
     check_meeting(demo, 16000, 96)
     check_talk_time(demo)
+    check_lively_room(demo)
     studio = record(48000)
     check_meeting(studio, 48000, 256)
     check_long_meeting(studio, minutes=2)

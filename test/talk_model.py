@@ -93,7 +93,7 @@ def make_tracks(rng, size):
     return tracks
 
 
-def check(seed):
+def check(seed, leader_bits=None):
     rng = random.Random(seed)
     sample_rate = rng.choice([1000, 1050, 1099])
     size = sample_rate // 50
@@ -115,10 +115,13 @@ def check(seed):
         rows.append((time_at(first), time_at(end), track))
         first = end
 
-    rate = 14 if frames > 50 else 60
+    rate, options = 14 if frames > 50 else 60, []
+    if leader_bits:
+        rate, options = rate + 2 * leader_bits, ["--leader-bits", leader_bits]
     trim = ",".join(f"{number}={decibels}" for number, decibels in enumerate(trims, 1))
-    inputs, out = write_all(tracks, sample_rate), f"model-{seed}"
-    huddle("encode", *inputs, "--rate", rate, "--speech", "--trim", trim, "--out", "model.huddle")
+    inputs, out = write_all(tracks, sample_rate), f"model-{seed}-{leader_bits}"
+    huddle("encode", *inputs, "--rate", rate, "--speech", "--trim", trim, *options,
+           "--out", "model.huddle")
     assert 8 * os.path.getsize("model.huddle") * sample_rate <= 1000 * rate * length
 
     huddle("decode", "model.huddle", "--out", out)
@@ -131,6 +134,8 @@ def check(seed):
 
     listed = [row.split(",") for row in huddle("inspect", "model.huddle").splitlines()]
     assert [int(row[1]) - 1 for row in listed if row[2] == "leader"] == leaders
+    if leader_bits:
+        assert all(int(row[3]) >= leader_bits for row in listed if row[2] == "leader")
     assert huddle("talk", "model.huddle").splitlines() == talk_time(rows, list(tracks))
 
 
@@ -138,3 +143,4 @@ if __name__ == "__main__":
     for seed in range(150):
         print("seed", seed)
         check(seed)
+        check(seed, leader_bits=2 + seed % 15)
