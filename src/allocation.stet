@@ -46,6 +46,7 @@ pub fn allocate(
   claim result.frame.layout == layout and not result.frame.is_pause
   claim layout.frame_bits(result.frame.roles) + result.spare == bits
   claim result.frame.leader == leader and result.frame.has_sizes(tracks.map(track => track.size))
+  claim result.frame.has_wide_leader(leader_width)
 
   // The frame is reached by fair steps alone, and bits are left over only if no track can use them.
   claim result.history.first() is some(first) and is_start(first, leader, leader_width)
@@ -63,7 +64,8 @@ pub fn allocate(
     invariant history.size > 0
       and is_start(history[0], leader, leader_width)
       and history[history.size - 1] == choices
-    invariant choices[leader] is :direct(_, _) and bits_of(choices, layout) + spare == bits
+    invariant choices[leader] is :direct(width, _) and width >= leader_width
+    invariant bits_of(choices, layout) + spare == bits
 
     (winner, bid) = next_in_line(choices, seats, tracks, layout, spare) else break
     if seats[winner].ladder is none {

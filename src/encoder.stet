@@ -42,6 +42,11 @@ pub fn encode<E>(
   // All the bytes that are handed over fit the rate.
   claim if succeeds { budget.fits(bytes_handed_over(), meeting, rate) }
 
+  // As the decoder reads them, no leader has fewer bits than were asked for.
+  claim before add_block(coded, _, _) {
+    have_wide_leaders(block.parse(coded.body, meeting, coded.span).frames, leader_width)
+  }
+
   frame_bytes = budget.frame_bytes(meeting, rate, leader_width)
   frame_size = meeting.frame_size()
   blocks = max(batch_samples / (meeting.tracks.size * block_frames * frame_size), min_batch_blocks)
@@ -169,6 +174,7 @@ fn Batch.encode_block(
   claim block.parse(result.body, meeting, span).frames == result.frames
 
   claim result.frames.size == leads.size and have_leads(result.frames, leads)
+  claim have_wide_leaders(result.frames, leader_width)
 
   // A block never takes more than its frames' share.
   claim result.body.size <= (span.end - span.first) * frame_bytes
@@ -183,7 +189,7 @@ fn Batch.encode_block(
       frame.layout == layout and frame.has_sizes(meeting.sizes_in(span.first + offset))
     }
 
-    invariant have_leads(frames, leads)
+    invariant have_leads(frames, leads) and have_wide_leaders(frames, leader_width)
 
     lead = leads[number - span.first]
     bits = spare + 8 * frame_bytes
@@ -207,6 +213,10 @@ spec fn have_leads(frames: [Frame], leads: [Lead]) -> Bool {
   frames.size <= leads.size and every i, frame in frames {
     frame.leader == leads[i].leader and frame.is_pause == leads[i].is_pause
   }
+}
+
+spec fn have_wide_leaders(frames: [Frame], width: Width) -> Bool {
+  every frame in frames { frame.has_wide_leader(width) }
 }
 
 // What each track has in the frame with this number.

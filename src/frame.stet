@@ -137,6 +137,11 @@ pub spec fn Frame.has_sizes(self, sizes: [FrameSize]) -> Bool {
   }
 }
 
+// The leader has at least this many bits for each sample.
+pub spec fn Frame.has_wide_leader(self, width: Width) -> Bool {
+  @roles.get(@leader) is some(:direct(direct)) and direct.tuning.width >= width
+}
+
 // The frame's bits, as they're described at the top of this file.
 pub spec fn Frame.encoding(self) -> [Int] {
   @head_encoding() + @roles.flat_map(role => role_encoding(role, @layout))
