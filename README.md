@@ -26,9 +26,19 @@ It exits with 1 if the work fails, and with 2 for a wrong command line.
 
 On the demo, 96 kbit/s is a sixteenth of the WAV files' size. Each speaker's own track has a signal-to-noise ratio of 33 to 45 dB while they speak, and the listeners' tracks 17 to 20 dB. A copy has no room echo or noise of its own, so expect less for listeners in a lively room. It has only been tried on made-up speech.
 
-On four cores, an hour of six tracks at 48 kHz takes under 20 seconds to encode and under 10 to decode, in about 30 MB of memory. Even on unrelated noise, it beats playback for 255 tracks up to 48 kHz and 32 tracks above that, with `--speech` too. Larger tables are accepted, but may be slower.
+On four cores, an hour of six tracks at 48 kHz takes under 20 seconds to encode and under 10 to decode, in about 30 MB of memory. Even on unrelated noise, it beats playback for 255 tracks up to 48 kHz and 32 tracks above that, with `--speech` or `--leader-bits` too. Larger tables are accepted, but may be slower.
 
 The format is described at the top of src/container.stet and src/frame.stet.
+
+## Keeping the speaker clear
+
+    tmp/huddle encode tmp/seats/*.wav --rate 96 --leader-bits 5 --out tmp/meeting.huddle
+
+In a lively room, the other seats' echo takes the bits, and may leave the leader only two or three a sample. With **`--leader-bits N`**, from 2 to 16, the leader starts with N in every frame, even in silence and in pauses. Only what's left is spare, and the leader may earn more of that. It works with or without `--speech` and `--trim`, and never changes the timeline or talk time.
+
+The price is that the other tracks get less, and **a second speaker may stay a copy**, which loses their own voice from their track while the first leads. On the demo with echo added, at 96 kbit/s, five bits make a lone speaker about 18 dB clearer. But over the second in which two speak at once, their tracks fall from 31 and 28 dB to 14 and 3. A higher rate leaves them more.
+
+The rate has to be over N times the sample rate in kHz: five bits for the demo's six seats at 16 kHz need 89 kbit/s. A rate that's too low is refused, and the message gives the lowest that works.
 
 ## Talk time
 
@@ -73,16 +83,17 @@ The rules are those in NOTES.md. Unless it says otherwise, a proof is about runs
 
 **The rate**
 - All the bytes that encode hands over to be saved fit the rate, header, checksums and pause marks included. They're counted in `hand_over`, and the proof wouldn't see code that went round that. Saving them, and passing on the rate that you typed, are only tested.
-- A rate is refused exactly when it can't pay for the header, the checksums and, in every frame, a full frame of a one-bit leader and its copies, and with `--speech` its mark. The lowest rate that the refusal names is only tested.
+- A rate is refused exactly when it can't pay for the header, the checksums and, in every frame, a full frame of a leader and its copies, and with `--speech` its mark. That leader has one bit a sample, or N with `--leader-bits N`. The lowest rate that the refusal names is only tested.
 
 **Spare bits**
-- A frame starts with one or two bits a sample for its leader, and gets the rest in steps. Each step goes to the track with the most unexplained sound, among those whose sound the spare bits could halve, and gives it the fewest bits that do. Bits are left over only if there's no such track. When the leader gets its second bit, and which source a copy takes, are only tested.
+- With `--leader-bits N`, every block that encode writes reads back with at least N bits a sample for each frame's leader. Passing on the N that you typed is only tested.
+- A frame starts with one or two bits a sample for its leader, or exactly N with `--leader-bits N`, and gets the rest in steps. Each step goes to the track with the most unexplained sound, among those whose sound the spare bits could halve, and gives it the fewest bits that do. Bits are left over only if there's no such track. When the leader gets its second bit, and which source a copy takes, are only tested.
 - For a copy, that sound is exactly its squared error when it's made from its source's *original* samples. How near the played copy's error is to that is only tested. For a direct track it's the figure from a trial coding in floats, and it's only tested that the played track is at least that good.
 
 **The leader**
 - Without `--speech`, the leader that's picked has at least a third of the energy of the loudest microphone.
 - With `--speech`, wherever a seat takes the lead or keeps it after a pause, and in a first frame that isn't a pause, that seat is live. Nobody is live in a pause. The challenger is the live track with the highest level, and the earlier on a tie. Backgrounds, levels, trims, when a challenger takes over and which quiet runs are pauses are only tested.
-- A block's frames have the leaders and marks that it was given, and marking a frame changes nothing else in it. Measuring the energy, and giving each block its own frames' leaders, are only tested.
+- A block's frames have the leaders and marks that it was given, whatever `--leader-bits` is, and marking a frame changes nothing else in it. Measuring the energy, giving each block its own frames' leaders, and choosing the same ones with `--leader-bits` as without, are only tested.
 
 **The timeline and talk time**
 - The timeline has a row for each run of frames with one seat, or with none in a pause. The rows follow each other from 0 with no gap.
@@ -97,4 +108,4 @@ The rules are those in NOTES.md. Unless it says otherwise, a proof is about runs
 
 ## What's only tested
 
-Besides what's named above: sound quality, speed, that a plain encoding has the bytes that it always had, the refusal of damaged files, and what's left after a kill, a power cut or a failing disk. src/plain_allocation.tests is a model of the spare bits that measures errors for itself. test/talk_model.py compares the built program's leaders, timeline and talk time with a model's. test/round_trip.py runs it on the demo, and slow/largest.py times an hour's meeting and the largest tables that have to beat playback.
+Besides what's named above: sound quality, speed, that an encoding without `--leader-bits` has the bytes that it always had, the refusal of damaged files, and what's left after a kill, a power cut or a failing disk. src/plain_allocation.tests is a model of the spare bits that measures errors for itself. test/talk_model.py compares the built program's leaders, timeline and talk time with a model's. test/round_trip.py runs it on the demo, and slow/largest.py times an hour's meeting and the largest tables that have to beat playback.
