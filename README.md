@@ -69,42 +69,47 @@ It goes by energy alone, so it has limits:
 
 ## What's proved
 
-The rules are those in NOTES.md. Unless it says otherwise, a proof is about runs that finish.
+NOTES.md has the rules, and this says which parts of them are proved. Unless it says otherwise, a proof is about runs that finish.
+
+They all share one gap. These jobs are only tested: passing on the options that you typed, finding a WAV file's samples and its length, measuring each microphone's energy, and the bytes that are finally saved or printed. REVIEWS.md has cases where a WAV file is read wrongly.
 
 **Length and alignment**
-- The blocks that encode writes, and those that decode reads, cover each frame once and in order. The frames cover each track's samples once.
-- decode finishes a WAV file for every track, and only after giving it exactly as many samples as the .huddle file's header says. The bytes of both files' headers, and of the samples, are only tested.
-- A frame is played at the same place in every track. A copy's sample is its gain times its source's decoded sample from exactly `delay` before, rounded, even if that was in an earlier block. That the encoder finds each input's whole length, takes each frame from the right place in it, and finds the right delay, is only tested. From 32 kHz up, delays are first compared on about 160 of a frame's samples, so a track that isn't a clean copy may not get the very best.
+- encode writes every frame once and in order, and decode reads them so, in *blocks* of half a second. The frames cover each track's samples once.
+- decode gives every track a WAV file, with exactly as many samples as the .huddle file's header says.
+- A frame is played at the same place in every track. A copy's sample is its gain times its source's decoded sample from exactly its delay before, rounded.
+- That the encoder takes each frame from the right place in a recording, and finds the right delay and gain, is only tested. From 32 kHz up it uses a quicker search, so a track that isn't a clean copy may not get the very best delay.
 
 **Copies**
 - In every frame that the encoder makes or the decoder accepts, the leader is coded directly, and so is the source of every copy.
-- Every block that the encoder makes reads back as the same frames. Each source and delay fits its field. That a code fits its width is checked at run time, since it comes from floats. Wrapping the blocks in sizes and checksums, and unwrapping them, is only tested.
-- A gain never makes a sample louder, so a copy can't clip. Nor does it make an error in its source larger.
+- Every block that the encoder makes reads back as the same frames. That each coded sample fits its bits is checked as the program runs. The sizes and checksums around the blocks are only tested.
+- A copy is never louder than its source, so it can't clip. Nor does it make an error in its source larger.
 
 **The rate**
-- All the bytes that encode hands over to be saved fit the rate, header, checksums and pause marks included. They're counted in `hand_over`, and the proof wouldn't see code that went round that. Saving them, and passing on the rate that you typed, are only tested.
-- A rate is refused exactly when it can't pay for the header, the checksums and, in every frame, a full frame of a leader and its copies, and with `--speech` its mark. That leader has one bit a sample, or N with `--leader-bits N`. The lowest rate that the refusal names is only tested.
+- The bytes that encode makes fit the rate, with the header, checksums and pause marks. The proof counts them in one function, `hand_over`, and wouldn't see any that were written another way.
+- A rate is refused exactly when it can't pay for the header, the checksums and the cheapest full frame, in whole bytes, for every frame. That frame has a leader at one bit a sample, or N with `--leader-bits N`, its copies, and with `--speech` its pause mark. The lowest rate that the refusal names is only tested.
 
 **Spare bits**
-- With `--leader-bits N`, every block that encode writes reads back with at least N bits a sample for each frame's leader. Passing on the N that you typed is only tested.
-- A frame starts with one or two bits a sample for its leader, or exactly N with `--leader-bits N`, and gets the rest in steps. Each step goes to the track with the most unexplained sound, among those whose sound the spare bits could halve, and gives it the fewest bits that do. Bits are left over only if there's no such track. When the leader gets its second bit, and which source a copy takes, are only tested.
-- For a copy, that sound is exactly its squared error when it's made from its source's *original* samples. How near the played copy's error is to that is only tested. For a direct track it's the figure from a trial coding in floats, and it's only tested that the played track is at least that good.
+- With `--leader-bits N`, every frame that encode writes reads back with at least N bits a sample for its leader.
+- A frame's leader starts with one or two bits a sample, or exactly N with `--leader-bits N`. The rest of the frame's bits are given out in steps. Each step goes to the track with the most unexplained sound, among those for which the remaining bits could halve it, and gives the fewest bits that do. Bits are left over only if there's no such track.
+- A copy's unexplained sound is exactly its squared error when it's made from its source's *original* samples. A direct track's comes from a trial coding.
+- It's only tested that each frame is offered its whole share of the rate, and that those figures reflect the sound that's played. So are when the leader gets its second bit, and which source a copy takes.
 
 **The leader**
 - Without `--speech`, the leader that's picked has at least a third of the energy of the loudest microphone.
-- With `--speech`, wherever a seat takes the lead or keeps it after a pause, and in a first frame that isn't a pause, that seat is live. Nobody is live in a pause. The challenger is the live track with the highest level, and the earlier on a tie. Backgrounds, levels, trims, when a challenger takes over and which quiet runs are pauses are only tested.
-- A block's frames have the leaders and marks that it was given, whatever `--leader-bits` is, and marking a frame changes nothing else in it. Measuring the energy, giving each block its own frames' leaders, and choosing the same ones with `--leader-bits` as without, are only tested.
+- With `--speech`, a seat is live wherever it starts to lead, which includes the meeting's start and the end of a pause. Nobody is live in a pause.
+- A block stores the leaders and pause marks that it's given, whatever `--leader-bits` is. A mark changes nothing else in its frame, so a pause is coded like any other frame. It can also lose sound like any other, on tracks that get no bits.
+- **That the lead goes to the right seat at the right time is only tested.** That covers which microphone takes over and when, backgrounds, trims, which quiet times are pauses, and giving each block its own leaders. It's also only tested that the leaders are the same with `--leader-bits` as without.
 
 **The timeline and talk time**
-- The timeline has a row for each run of frames with one seat, or with none in a pause. The rows follow each other from 0 with no gap.
-- The time that talk finds for a track is the total of its rows. With the pauses, those add up to exactly the meeting's length, rounded up to a millisecond. Percents, turns and the printing of both CSVs are only tested.
+- The timeline has a row for each pause, and for each run of other frames with one leader. The rows follow each other from 0 with no gap.
+- A track's talk time is the total of its rows. With the pauses, those times add up to exactly the meeting's length, rounded up to a millisecond. Percents and turns are only tested.
 
 **Damage and failures**
-- No bytes can crash the parsing of a .huddle file's header or of its frames. Unwrapping them, playing forged frames and reading damaged WAV files are only tested.
+- No bytes can crash the parsing of a .huddle file's header or of its frames. Checking its sizes and checksums, playing forged frames and reading damaged WAV files are only tested.
 - decode moves no file into place until it has finished writing all of them, and replaces none. That it removes only unfinished files is only tested.
-- encode begins a save only where its check of the existing file allows it. What that check allows, and its second look at the end, are only tested.
+- encode starts to save only after its check of any existing file has passed. That this check protects a recording, and is made again at the end, is only tested.
 
-`stet prove` lists `ladder_figure` as assumed: the trial coding isn't proved never to panic.
+One thing is assumed: that the trial coding doesn't crash. `stet prove` lists it as `ladder_figure`.
 
 ## What's only tested
 
