@@ -56,3 +56,58 @@ These follow the written rules, or are named as limits, but could hurt.
 - The largest promised tables at up to 250,000 kbit/s and 16 leader bits. On four cores, the slowest encoded at 1.1 times playback.
 
 Nothing was tried on real speech, or listened to.
+
+## 2027-01-08, of 1e57600
+
+The code is the same as above, so those five bugs stand. This review looked at the exported sound, copies with a known answer, what a dead recorder leaves, and odd paths and disks. It found three more, which all need uncommon input.
+
+### Bugs, worst first
+
+**6. A dead recorder's file can lose most of its meeting without warning.** This is 10 seconds of floats, from a recorder that reserved 1 GB and last updated its header at 2 seconds:
+
+    from array import array
+    from struct import pack
+    anna = array("h", open("seats/anna.wav", "rb").read()[44:])
+    with open("died.wav", "wb") as f:
+        f.write(pack("<4sI8sIHHIIHH4sI", b"RIFF", 128036, b"WAVEfmt ", 16, 3, 1, 16000, 64000, 4, 32, b"data", 128000))
+        f.write(array("f", [0.9 * x / 32768 for x in anna]))
+        f.truncate(1 << 30)
+
+Encode it at `--rate 96`, and decode.
+
+- Right: exit with 1, as it does with 1 MB reserved. NOTES.md refuses a file that "has more samples than its header says, as when its recorder died".
+- Seen: it exits with 0, and the track has 2 of the 10 seconds. Of 199 stated sizes that were too small, 10 were accepted. Unlike bug 1, there's no tag in the file. I didn't get it with 16-bit samples.
+
+**7. An exact copy of a sharp click gets the wrong delay and gain, at 44.1 and 48 kHz.** At 48 kHz, make track 1 from `12000, -8000, 6000, -5000, 4000` and 955 zeros, 50 times over. Make track 2 a quarter of that, 160 samples later. Encode at `--rate 288`, and inspect.
+
+- Right: delay 160 and gain 0.250, which leave nothing unexplained, and which it finds for the same click at 24 and 32 kHz. README.md lets the quicker search miss only on a track that isn't a clean copy.
+- Seen: it misses in all 50 frames, with delay 159 and gain -0.172, so the click comes back early and upside down. The track's signal-to-noise ratio is 2.7 dB, where its source has 17.9. Random clicks of 0.15 ms were missed in 7 to 11 frames of 100, at 48, 96 and 192 kHz. With hiss of ±8 in the source, the click above was found, and speech always was.
+
+**8. Refusing a file that's nearly all zeros takes minutes.** A copy that reserved its space, and stopped before the samples' header, leaves such a file.
+
+    head -c 36 seats/anna.wav > blank.wav; truncate -s 2G blank.wav
+    huddle encode blank.wav --rate 96 --out blank.huddle
+
+- Right: refuse it in seconds. The same zeros after a whole recording are checked in 2.5.
+- Seen: "it's cut short" after 114 seconds. Ctrl-C meanwhile takes 5 seconds, and prints "the grace period after a signal ran out".
+
+### For the owner to decide
+
+These follow the written rules, or are named as limits, but could hurt.
+
+- **With `--speech`, a steady rumble wins the talk time.** README.md says only that a steady noise may count where it starts or stops, but a low one's energy swings over eightfold from frame to frame. I added 20 seconds of the demo's own hiss to every seat, and a faint rumble to all 30 of dee's. Its samples are z/2, with `y = 0.98*y + gauss(0, 1); z = 0.98*z + y`, which is an RMS of 76 to 101 in every second. Dee never speaks, but gets 19.4 seconds and 67%, and the pauses fall from 20.5 seconds to 1.1. Air conditioning or traffic may well do this, so it could matter more than the bugs.
+- **When a seat's recorder stops, a neighbour gets their talk time.** With cy's track cut at 7 seconds, bo gets 3 seconds and 32%, and cy falls from 40% to 9%. `talk` doesn't show that a track ended early.
+- **One speaker between two microphones becomes a conversation.** 30 unbroken seconds, equally loud on both but with different echoes, came out as 20 turns, of which the longest was 2.7 seconds.
+- **Float recordings lose their headroom without warning.** Anna's track at ten times its level, which floats hold, came back with 6,959 of her 48,000 spoken samples clipped, and a signal-to-noise ratio of 9 dB at 300 kbit/s. At a thousandth of its level it had 18 dB.
+- **One lost byte costs the whole meeting.** A 20-minute .huddle file without its last byte exports nothing, though `inspect` reads all but its last half second.
+- **Microphones' constant offsets take the speaker's bits.** With 300 added to every sample of the demo, at 96 kbit/s, anna falls from 45 dB to 34 while she speaks.
+
+### What else was tried, and held
+
+- The exported sound, frame by frame: the demo at four sample rates, from about the lowest rate up to where it's lossless, and 14 kinds of tone, click, noise, and clipped or gated speech at 1 to 16 bits. No frame's error was as much as 1 dB above its sound.
+- Known delays, from 0 to the longest, for nine kinds of sound at ten sample rates. Only bug 7's clicks and bursts were missed by enough to matter.
+- Rule 11, against builds of 167045f and 9d78e7f at four rates. Both also decode a `--leader-bits` file to the same bytes as today. One, two and four cores encode to the same bytes.
+- The largest blocks that the format allows: 255 tracks of noise at 384 kHz and 4,000,000 kbit/s, which took 1 GB to encode. An hour of six tracks took about the time and memory that README.md says.
+- Paths through links, `..` and `/./`; names that are very long or not UTF-8; `nohup`; limits on file size and open files; and decode with a full disk or failing syncs, locks and renames. One quirk: `decode --out new/.` is refused as invalid if `new` doesn't exist.
+
+Again, nothing was tried on real speech, or listened to.
