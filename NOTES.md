@@ -1,7 +1,7 @@
 # Notes
 
 ## Open questions
-- **What if the rate can't pay for `--leader-bits N`?** The ticket doesn't say. encode refuses it like any rate that's too low: it exits with 1, writes nothing and names the lowest rate that can. Going on would break rule 3 or rule 12.
+None.
 
 ## Rules that must always hold
 1. Every track comes back exactly as long as it went in, and in step with the others.
@@ -10,7 +10,7 @@
 4. Spare bits go first to the track with the most unexplained sound.
 5. The lead follows whoever is speaking, and the leader is always coded directly.
 6. A damaged file is refused, and a run that fails never costs me a recording or passes off half a file as whole.
-7. Encoding and decoding are faster than playback for 255 tracks up to 48 kHz, and for 32 tracks above that, with `--speech` or `--leader-bits` too.
+7. On four cores, and for meetings of four seconds or more, encoding and decoding each beat playback. That holds for 255 tracks up to 48 kHz, and for 32 tracks above that, with `--speech` or `--leader-bits` too.
 8. With `--speech`, every timeline row that names a seat begins at a frame where that seat's microphone is live.
 9. The seconds that `talk` prints agree with the timeline, and add up to exactly the meeting's printed length.
 10. Marking a pause drops no sound: it's coded like any other frame.

@@ -26,7 +26,7 @@ It exits with 1 if the work fails, and with 2 for a wrong command line.
 
 On the demo, 96 kbit/s is a sixteenth of the WAV files' size. Each speaker's own track has a signal-to-noise ratio of 33 to 45 dB while they speak, and the listeners' tracks 17 to 20 dB. A copy has no room echo or noise of its own, so expect less for listeners in a lively room. It has only been tried on made-up speech.
 
-On four cores, an hour of six tracks at 48 kHz takes under 20 seconds to encode and under 10 to decode, in about 30 MB of memory. Even on unrelated noise, it beats playback for 255 tracks up to 48 kHz and 32 tracks above that, with `--speech` or `--leader-bits` too. Larger tables are accepted, but may be slower.
+On four cores, an hour of six tracks at 48 kHz takes under 20 seconds to encode and under 10 to decode, in about 30 MB of memory. Even on unrelated noise, encoding and decoding each beat playback for 255 tracks up to 48 kHz and 32 tracks above that, with `--speech` or `--leader-bits` too. Larger tables, and meetings of under four seconds, are accepted but may be slower.
 
 The format is described at the top of src/container.stet and src/frame.stet.
 

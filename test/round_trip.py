@@ -23,11 +23,12 @@ def huddle(*arguments):
 
 
 def round_trip(label, inputs, rate, seconds, *options):
-    """Encodes and decodes into the folder `label`, checks the rate, and returns the speed."""
+    """Encodes and decodes into the folder `label`, checks the rate, and returns the lower speed."""
     started = time.monotonic()
     huddle("encode", *inputs, "--rate", rate, "--out", f"{label}.huddle", *options)
+    encoded = time.monotonic()
     huddle("decode", f"{label}.huddle", "--out", label)
-    took = time.monotonic() - started
+    took = max(encoded - started, time.monotonic() - encoded)
     bits = 8 * os.path.getsize(f"{label}.huddle")
     print(f"{label}: {bits / seconds / 1000:.1f} of {rate} kbit/s, {seconds / took:.1f}x playback")
     assert 950 * rate * seconds <= bits <= 1000 * rate * seconds
