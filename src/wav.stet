@@ -1,11 +1,9 @@
 // Reads and writes WAV files, including the RF64 form that's used beyond 4 GB.
+import ./extras
 import ./meeting { Length, SampleRate }
 
 // A size field with this value stands for "see the ds64 chunk", or "up to the end of the file".
 const unknown_size = 0xffff_ffff
-
-// How much of what follows the samples is read at a time.
-const peeked_bytes = 4096
 
 const integer_tag = 1
 const float_tag = 3
@@ -83,37 +81,8 @@ fn has_every_sample<E>(
   if size == 0 and read(start, 1) is some([0]) { return false }
 
   // An odd size should have a byte of padding, but not every recorder writes one.
-  has_only_extras(start + size, file_size, read)
-    or (size % 2 == 1 and has_only_extras(start + size + 1, file_size, read))
-}
-
-fn has_only_extras<E>(
-  from: Size,
-  file_size: Size,
-  read: fn(Int, Size) -> List<u8>? fails E,
-) -> Bool {
-  var at = from
-  while at < file_size {
-    next = read(at, min(file_size - at, peeked_bytes)) else fail BadWav.cut_short
-    at += extra_size(next, file_size - at) else return false
-  }
-
-  true
-}
-
-// The size of the padding, tags or other chunk that these bytes begin, if they begin any of those.
-// The file has `left` bytes from there on.
-fn extra_size(next: [u8], left: Size) -> Size? {
-  if next is [0, ..] { return next.find_where(byte => byte != 0) else next.size }
-
-  // Some programs add tags to the end of any kind of file.
-  if next is ['I', 'D', '3', 2..=4, 0, ..] or next.starts_with("APETAGEX") { return left }
-  if next.starts_with("TAG") and left == 128 { return left }
-
-  size = 8 + Int(try next.le32(4))
-  is_chunk = next[..4].all(byte => byte is ' '..='~') and size <= left
-  has_samples = ["data", "RIFF", "RF64"].any(id => next.starts_with(id))
-  if is_chunk and not has_samples { size } else { none }
+  extras.skip(start + size, file_size, read) == file_size
+    or (size % 2 == 1 and extras.skip(start + size + 1, file_size, read) == file_size)
 }
 
 fn parse_format(fields: [u8]) -> Format {
