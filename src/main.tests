@@ -543,3 +543,17 @@ test "a wrong --leader-bits is a wrong command line, and nothing is written" wit
     expect read_file_bytes("m") is none
   })
 }
+
+fn expect_mismatch(name: Str, file: [u8]) {
+  write_file(name, file)
+  expect run_command("encode {name} --rate 100 --out m")
+    == refusal("\"{name}\": its header doesn't match its samples")
+  expect read_file_bytes("m") is none
+}
+
+test "a dead recorder's file is refused, though its next samples look like a chunk" with scenarios {
+  with_recordings(() => {
+    unstated = [0x3030, 0x2030, 368, 0] + speech(2, 140) + silence(124)
+    expect_mismatch("died.wav", wav_of(speech(1, 42), 1050) + wav.to_bytes(unstated))
+  })
+}

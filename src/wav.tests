@@ -146,3 +146,26 @@ test "no damaged byte makes it panic, or changes its length" {
   channels = channels_of(file) catch _ { return }
   expect channels.map(samples => samples.size) == [2, 2]
 }
+
+// The file goes on with zeros, up to the size that its recorder reserved.
+fn parsed_in_reserve(file: [u8], reserved: Size) -> Wav {
+  parse(reserved, (at, size) => {
+    if at + size > reserved { return none }
+    var bytes = copy file[min(at, file.size)..].first_items(size)
+    bytes.grow_to(size, 0)
+    bytes
+  })
+}
+
+// A file whose header was last written after `stated` bytes of its samples.
+fn stale_file(format: [u8], samples: [u8], stated: Size) -> List<u8> {
+  start = concat(["WAVE", chunk("fmt ", format), "data", u32(stated).le_bytes()])
+  concat(["RIFF", u32(start.size + stated).le_bytes(), start, samples])
+}
+
+test "a dead recorder's floats don't pass for a chunk that ends in its reserved gigabyte" {
+  // The third is nearly 0.25, and spells "0}~>". The fourth would be a size of 1.05 billion.
+  var floats = List<u8>()
+  for bits in [u32(0), 0x3e00_0000, 0x3e7e_7d30, 0x3e90_0000, 0x3e00_0000] { floats.put_le32(bits) }
+  expect parsed_in_reserve(stale_file(fields(3, 1, 32), floats, 8), 1 << 30) fails :malformed
+}
