@@ -1,3 +1,4 @@
+import random
 import ./sounds
 
 fn parsed(file: [u8], unseen: Size = 0) -> Wav {
@@ -168,4 +169,59 @@ test "a dead recorder's floats don't pass for a chunk that ends in its reserved 
   var floats = List<u8>()
   for bits in [u32(0), 0x3e00_0000, 0x3e7e_7d30, 0x3e90_0000, 0x3e00_0000] { floats.put_le32(bits) }
   expect parsed_in_reserve(stale_file(fields(3, 1, 32), floats, 8), 1 << 30) fails :malformed
+}
+
+fn bytes_between(edit rng: random.Rng, size: Size, low: u8, high: u8) -> List<u8> {
+  var bytes = List<u8>()
+  for _ in 0..size { bytes.push(u8(rng.between(low, high))) }
+  bytes
+}
+
+fn any_format() -> List<u8> {
+  each(fields(1, 1, 16), fields(1, 1, 24), fields(1, 2, 24), fields(1, 1, 32), fields(3, 1, 32))
+}
+
+test "a dead recorder's file is refused, whatever its samples spell and however much was reserved" (
+  seed: u64,
+) {
+  var rng = random.new(seed)
+  name = bytes_between(edit rng, 4, ' ', '~')
+  later = bytes_between(edit rng, 40, 1, 255)
+  size = each(0, 40, 41, rng.between(48, 9000), rng.between(9000, unknown_size))
+  samples = concat([later[..12], name, u32(size).le_bytes(), later])
+  var file = stale_file(any_format(), samples, 12)
+  beyond = each(0, 1, 2, 5000)
+  reserved = file.size + max(size - later.size, 0) + beyond
+  expect parsed_in_reserve(file, reserved) fails :malformed
+
+  // Some recorders count all that they reserve in the file's own size, or leave that unstated. Then
+  // samples that fit their end or the file's exactly can't be told from a chunk.
+  if size >= 48 and beyond >= 2 {
+    file.store_le32(4, u32(each(min(reserved - 8, unknown_size), unknown_size)))
+    expect parsed_in_reserve(file, reserved) fails :malformed
+  }
+}
+
+test "a chunk with any name may follow the samples, if the file's own size counts it" (seed: u64) {
+  var rng = random.new(seed)
+  name = bytes_between(edit rng, 4, ' ', '~').utf8_lossy()
+  (text, blank) =
+    (bytes_between(edit rng, rng.below(30), 1, 255), List.filled(rng.below(30), u8(0)))
+  counted: List<u8> = each(
+    chunk(name, text) + blank,
+    chunk(name, text) + chunk(name, blank),
+    chunk(name, blank) + chunk("LIST", "tags"),
+  )
+
+  is_long = each(false, true)
+  start = if is_long { long_header(2) } else { header(8000, 2) }
+  var file = start + to_bytes([5, 6]) + counted
+  file.store_le32(if is_long { 20 } else { 4 }, u32(file.size - 8))
+  expect channels_of(file + List.filled(each(0, 100), u8(0))) == [[5, 6]]
+}
+
+test "an ordinary chunk may be blank and padded, even if the file's own size leaves it out" {
+  name = each("LIST", "JUNK", "PAD ", "bext", "iXML", "cue ", "smpl", "id3 ", "ID3 ", "_PMX")
+  zeros = List.filled(601, u8(0))
+  expect channels_of(header(8000, 2) + to_bytes([5, 6]) + chunk(name, zeros) + zeros) == [[5, 6]]
 }
