@@ -17,6 +17,7 @@ None.
 11. Without `--leader-bits`, encoding gives the same bytes as it did before that option, with `--speech` too. With neither, it gives the bytes that it did before both. Old files still open.
 12. With `--leader-bits N`, no frame's leader is stored with fewer than N bits a sample.
 13. `--leader-bits` never changes who leads, so the timeline and talk time are the same with it as without.
+14. When encoding succeeds, each track is one whole recording, with nothing dropped, added or mixed in, within the limits that README.md gives.
 
 ## Other rules
 

@@ -1,5 +1,5 @@
 // Reads and writes WAV files, including the RF64 form that's used beyond 4 GB.
-import ./extras
+import ./extras { Bounds }
 import ./meeting { Length, SampleRate }
 
 // A size field with this value stands for "see the ds64 chunk", or "up to the end of the file".
@@ -40,7 +40,7 @@ pub fn parse<E>(file_size: Size, read: fn(Int, Size) -> List<u8>? fails E) -> Wa
     fail BadWav.not_wav
   }
 
-  var at = 12, format: Format? = none, long_size: Size? = none
+  var at = 12, format: Format? = none, long_size: Size? = none, long_total: Size? = none
   loop {
     chunk = read(at, 8) else fail BadWav.cut_short
     size = Int(chunk.load_le32(4))
@@ -48,11 +48,14 @@ pub fn parse<E>(file_size: Size, read: fn(Int, Size) -> List<u8>? fails E) -> Wa
     if chunk.starts_with("data") {
       known = format else fail BadWav.malformed
       rest = Size.of(file_size - at) else fail BadWav.cut_short
+      total = Int(riff.load_le32(4))
+      stated_end = 8 + if total == unknown_size { long_total else file_size } else { total }
+      bounds = Bounds { file_size, counted: min(stated_end, file_size) }
       data_size = if size == unknown_size { long_size else rest } else { size }
       found = locate(known, at, data_size, rest)
 
       // A recorder that died, or ran past 4 GB, leaves a size that would drop the meeting unseen.
-      if rest - data_size > unknown_size or not has_every_sample(at, data_size, file_size, read) {
+      if rest - data_size > unknown_size or not has_every_sample(at, data_size, bounds, read) {
         fail BadWav.malformed
       }
 
@@ -63,6 +66,7 @@ pub fn parse<E>(file_size: Size, read: fn(Int, Size) -> List<u8>? fails E) -> Wa
       format = parse_format(read(at, min(size, 26)) else fail BadWav.cut_short)
     } else if chunk.starts_with("ds64") {
       sizes = read(at, 16) else fail BadWav.cut_short
+      long_total = Size.of(sizes.load_le64(0))
       long_size = Size.of(sizes.load_le64(8)) else fail BadWav.malformed
     }
 
@@ -74,15 +78,15 @@ pub fn parse<E>(file_size: Size, read: fn(Int, Size) -> List<u8>? fails E) -> Wa
 fn has_every_sample<E>(
   start: Size,
   size: Size,
-  file_size: Size,
+  bounds: Bounds,
   read: fn(Int, Size) -> List<u8>? fails E,
 ) -> Bool {
   // After a size of 0, zeros are a recording that begins with silence, and not padding.
   if size == 0 and read(start, 1) is some([0]) { return false }
 
   // An odd size should have a byte of padding, but not every recorder writes one.
-  extras.skip(start + size, file_size, read) == file_size
-    or (size % 2 == 1 and extras.skip(start + size + 1, file_size, read) == file_size)
+  extras.skip(start + size, bounds, read) == bounds.file_size
+    or (size % 2 == 1 and extras.skip(start + size + 1, bounds, read) == bounds.file_size)
 }
 
 fn parse_format(fields: [u8]) -> Format {
