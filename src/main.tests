@@ -557,3 +557,34 @@ test "a dead recorder's file is refused, though its next samples look like a chu
     expect_mismatch("died.wav", wav_of(speech(1, 42), 1050) + wav.to_bytes(unstated))
   })
 }
+
+const hello_tag: List<u8> =
+  concat(["ID3", [3, 0, 0, 0, 0, 0, 16], "TIT2", [0, 0, 0, 6, 0, 0, 0], "hello"])
+
+test "a recording or bare samples after a tag are refused" with scenarios {
+  with_recordings(() => {
+    tagged = wav_of(speech(1, 147), 1050) + hello_tag
+    expect_mismatch("joined.wav", tagged + wav_of(speech(2, 147), 1050))
+    expect_mismatch("bare.wav", tagged + wav.to_bytes(speech(1, 147)))
+  })
+}
+
+test "whole recordings with tags, chunks and padding encode as they do without" with scenarios {
+  with_recordings(() => {
+    (first, second) = (wav_of(speech(1, 147), 1050), wav_of(heard(speech(1, 147), 0, 0.4), 1050))
+    write_file("tagged.wav", first)
+    write_file("listed.wav", second)
+    expect run_command("encode tagged.wav listed.wav --rate 100 --out plain") == CommandResult {}
+
+    zeros = List.filled(20, u8(0))
+    list = concat(["LIST", [18, 0, 0, 0], "INFOINAM", [6, 0, 0, 0], "hello", [0]])
+    write_file("tagged.wav", concat([first, hello_tag, zeros, "TAGhello".pad_end(128)]))
+    write_file("listed.wav", second + list + hello_tag + zeros)
+    expect run_command("encode tagged.wav listed.wav --rate 100 --out m") == CommandResult {}
+    expect read_file_bytes("m") == read_file_bytes("plain")
+    expect run_command("talk m")
+      == talk_time(["1,tagged,0.140,100,0,0.000", "2,listed,0.000,0,0,0.000", "0,,0.000,,,"])
+    expect run_command("encode tagged.wav listed.wav --rate 23 --leader-bits 16 --out none")
+      == refusal("the rate is too low: these tracks need at least 24 kbit/s")
+  })
+}
