@@ -26,6 +26,7 @@ None.
 - A file holds 1 to 255 tracks, at 1 to 384 kHz. Tables too large for rule 7 are still accepted.
 - The rate covers the whole file, header and checksums included, over the length of the longest track. A rate that can't pay for a leader in every frame is refused, and the message gives the lowest that can. That counts every frame as full, at one bit a sample, or N with `--leader-bits N`. A recording with no samples fits no rate.
 - A WAV file is refused if it's cut short, or has more samples than its header says, as when its recorder died. Only other whole chunks, ID3 or APE tags, and zeros may follow the samples. Those zeros count as padding and not as silence, unless the stated size is 0.
+- An APE tag with items but no header, or an ID3v1 tag that doesn't end the file, counts as a tag only if another tag came before it.
 - A track is named after its file, with the channel's number if the file has several. A name keeps 100 bytes, and spaces and ASCII punctuation other than `-` and `.` become `_`.
 - encode replaces only an empty file or another .huddle file. It looks before it starts and when it has encoded everything, so only a file that arrives during the save's last write and sync goes unseen. decode replaces nothing, but accepts a file that already has the right bytes.
 - If encode is killed, it may leave a hidden file beside its output, whose name ends in `.saving~`.

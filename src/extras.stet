@@ -4,6 +4,12 @@ import ./wav { BadWav }
 // How much of what follows the samples is read at a time.
 const peeked_bytes = 4096
 
+// How much is searched at a time.
+const searched_bytes = 1 << 16
+
+const id3v1_bytes = 128
+const ape_mark_bytes = 32
+
 // Samples can spell any name and size, but will hardly ever spell one of these names.
 const familiar_chunks: List<Text> = [
   "LIST", "list", "JUNK", "junk", "JUNQ", "PAD ", "FLLR", "fmt ", "fact", "cue ", "plst", "labl",
@@ -18,16 +24,16 @@ pub data Bounds { file_size: Size, counted: Size }
 
 // Returns where the run of whole extras that begins at `from` ends. `read` is as for `wav.parse`.
 pub fn skip<E>(from: Size, bounds: Bounds, read: fn(Int, Size) -> List<u8>? fails E) -> Size {
-  var at = from
+  var at = from, is_tagged = false
   while at < bounds.file_size {
-    left = bounds.file_size - at
-    next = read(at, min(left, peeked_bytes)) else fail BadWav.cut_short
-    size = tag_size(next, left)
-      else padding_size(next)
-      else chunk_size(next, at, bounds, read)
-      else break
-    if size > left { break }
+    next = peek(at, bounds, read)
+    tag = tag_size(next, bounds.file_size - at)
+    var found = tag else padding_size(next) else chunk_size(next, at, bounds, read)
+    if found is none and is_tagged { found = later_tag_size(next, at, bounds, read) }
+    size = found else break
+    if size > bounds.file_size - at { break }
     at += size
+    if tag is not none { is_tagged = true }
   }
 
   at
@@ -40,8 +46,46 @@ fn padding_size(next: [u8]) -> Size? {
 
 // Some programs add tags to the end of any kind of file. It has `left` bytes from `next` on.
 fn tag_size(next: [u8], left: Size) -> Size? {
-  if next is ['I', 'D', '3', 2..=4, 0, ..] or next.starts_with("APETAGEX") { return left }
-  if next.starts_with("TAG") and left == 128 { left } else { none }
+  if next.starts_with("TAG") and left == id3v1_bytes { return left }
+  if ape_mark(next) is some(mark) {
+    return ape_mark_bytes + if mark.is_header { mark.size } else { 0 }
+  }
+
+  id3v2_size(next)
+}
+
+fn id3v2_size(next: [u8]) -> Size? {
+  if next is not ['I', 'D', '3', 2..=4, 0, flags, a, b, c, d, ..] { return none }
+  if (a | b | c | d) >= 0x80 { return none }
+  body = (Int(a) << 21) | (Int(b) << 14) | (Int(c) << 7) | d
+  has_footer = (flags & 0x10) != 0
+  10 + body + if has_footer { 10 } else { 0 }
+}
+
+// An APE tag's header or footer. `size` counts all of the tag but its header.
+data ApeMark { size: Size, is_header: Bool }
+
+fn ape_mark(next: [u8]) -> ApeMark? {
+  if not next.starts_with("APETAGEX") or next.size < ape_mark_bytes { return none }
+  ApeMark { size: next.load_le32(12), is_header: (next.load_le32(20) & (1 << 29)) != 0 }
+}
+
+// These begin too much like samples to be believed unless another tag came first: an ID3v1 tag that
+// doesn't end the file, and an APE tag that has only a footer.
+fn later_tag_size<E>(
+  next: [u8],
+  at: Size,
+  bounds: Bounds,
+  read: fn(Int, Size) -> List<u8>? fails E,
+) -> Size? {
+  if next.starts_with("TAG") { return id3v1_bytes }
+
+  footer_at = try find(["APETAGEX"], at, bounds, read)
+  footer = try ape_mark(peek(footer_at, bounds, read))
+  size = footer_at + ape_mark_bytes - at
+
+  // Up to eight zeros may begin its first item, and those have passed for padding.
+  if not footer.is_header and size <= footer.size <= size + 8 { size } else { none }
 }
 
 // The size of the chunk that `next` begins at `at`. It's none if those may well be samples.
@@ -71,3 +115,29 @@ fn chunk_size<E>(
 }
 
 fn is_printable(name: [u8]) -> Bool { name.all(byte => byte is ' '..='~') }
+
+fn peek<E>(
+  at: Size,
+  bounds: Bounds,
+  read: fn(Int, Size) -> List<u8>? fails E,
+  most: Size = peeked_bytes,
+) -> List<u8> {
+  read(at, min(bounds.file_size - at, most)) else fail BadWav.cut_short
+}
+
+// Where any of these words first begins, from `from` on.
+fn find<E>(
+  words: [Str],
+  from: Size,
+  bounds: Bounds,
+  read: fn(Int, Size) -> List<u8>? fails E,
+) -> Size? {
+  for first in from..bounds.file_size by searched_bytes {
+    // The pieces overlap, since a word may begin in one and end in the next.
+    piece = peek(first, bounds, read, searched_bytes + peeked_bytes)
+    offset = words.filter_map(word => piece.find_bytes(word)).min() else continue
+    if offset < searched_bytes { return first + offset }
+  }
+
+  none
+}

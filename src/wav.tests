@@ -122,7 +122,7 @@ test "tags and padding may follow the samples, even outside the RIFF chunk" {
     chunk("cue ", "odd") + chunk("id3 ", "tags"),
     concat(["TAG", " ".repeat(125)]),
     concat(["ID3", [4, 0, 0, 0, 0, 0, 4], "tags"]),
-    concat(["APETAGEX", [0xd0, 7, 0, 0]]),
+    Extra.ape(4).bytes(),
     List.filled(100_000, u8(0)),
     [],
   )
@@ -301,4 +301,9 @@ test "sound after any tags, chunks and padding is refused" (
 test "any tags, chunks and padding may follow a tag" (size: BodySize, later: List<Extra>) {
   tag: Extra = each(:id3v2(size), :id3v2_with_footer(size), :ape(size), :empty_ape)
   expect channels_of(header(8000, 2) + to_bytes([5, 6]) + tag.bytes() + bytes_of(later)) == [[5, 6]]
+}
+
+test "a tag that's cut short is refused" {
+  tag = each(Extra.id3v2(9), Extra.id3v2_with_footer(9), Extra.ape(2)).bytes()
+  expect parsed(header(8000, 2) + to_bytes([5, 6]) + tag[..each(1..tag.size)]) fails :malformed
 }
