@@ -307,3 +307,14 @@ test "a tag that's cut short is refused" {
   tag = each(Extra.id3v2(9), Extra.id3v2_with_footer(9), Extra.ape(2)).bytes()
   expect parsed(header(8000, 2) + to_bytes([5, 6]) + tag[..each(1..tag.size)]) fails :malformed
 }
+
+// A file as it's written to a pipe, with neither size stated.
+fn piped_file(format: [u8], samples: [u8]) -> List<u8> {
+  unknown = u32(unknown_size).le_bytes()
+  concat(["RIFF", unknown, "WAVE", chunk("fmt ", format), "data", unknown, samples])
+}
+
+test "a tag that ends a file of unstated size isn't sound" {
+  expect channels_of(piped_file(fields(1, 1, 16), to_bytes([5, 6])) + Extra.id3v2(16).bytes())
+    == [[5, 6]]
+}
