@@ -318,3 +318,49 @@ test "a tag that ends a file of unstated size isn't sound" {
   expect channels_of(piped_file(fields(1, 1, 16), to_bytes([5, 6])) + Extra.id3v2(16).bytes())
     == [[5, 6]]
 }
+
+test "a file of unstated size has just its samples, whichever tags end it" (
+  seed: u64,
+  size: BodySize,
+  later: List<Extra>,
+) {
+  var rng = random.new(seed)
+  format = any_format()
+  stride = parse_format(format).stride()
+  (sound, silence) = (rng.below(20), rng.below(3))
+  samples = bytes_between(edit rng, sound * stride, 0, 255) + List.filled(silence * stride, u8(0))
+  pad = List.filled(rng.below(1 + samples.size % 2), u8(0))
+  ending: List<Extra> = each(
+    [Extra.id3v2(size)] + later,
+    [Extra.id3v2_with_footer(size)],
+    [Extra.ape(size)] + later,
+    [Extra.id3v1],
+    [Extra.id3_chunk(size)],
+    [Extra.list(size)],
+    [Extra.list(size), Extra.zeros(size), Extra.id3v1],
+  )
+
+  expect parsed(piped_file(format, samples) + pad + bytes_of(ending)).length == sound + silence
+}
+
+test "samples of unstated size that only look like tags are sound" (inside: List<Extra>, cut: u8) {
+  lookalike = bytes_of(inside)
+  var samples = concat([[5, 0], lookalike, lookalike.first_items(cut % 8), [0xe8, 0x83]])
+  samples.grow_to(samples.size.round_up(2) + each(0, 6), 0)
+  ending: List<u8> = each([], Extra.id3v2(16).bytes())
+  expect parsed(piped_file(fields(1, 1, 16), samples) + ending).length == samples.size / 2
+}
+
+test "a large tag is found wherever it begins" {
+  tag = each(Extra.id3v2(20_000), Extra.ape(20_000), Extra.list(20_000)).bytes()
+  for length in 32_760..32_770 {
+    file = piped_file(fields(1, 1, 16), to_bytes(sounds.noise(1, length, 32_767)))
+    expect parsed(file + tag + tag + tag + tag).length == length
+  }
+}
+
+test "a second recording is refused after one of unstated size too" (between: List<Extra>) {
+  first = piped_file(fields(1, 1, 16), to_bytes([5, 6]))
+  second = each(first, header(8000, 1) + to_bytes([7]), long_header(1) + to_bytes([7]))
+  expect parsed(first + bytes_of(between) + second + bytes_of(between)) fails :malformed
+}
