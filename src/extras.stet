@@ -39,6 +39,34 @@ pub fn skip<E>(from: Size, bounds: Bounds, read: fn(Int, Size) -> List<u8>? fail
   at
 }
 
+// Returns where samples of unstated size end, which is at the first tag or list that has only
+// extras after it. It fails if another recording begins before that.
+pub fn end_of_samples<E>(
+  start: Size,
+  bounds: Bounds,
+  read: fn(Int, Size) -> List<u8>? fails E,
+) -> Size {
+  var from = start
+  while find(["ID3", "id3 ", "TAG", "APETAGEX", "LIST", "RIFF", "RF64"], from, bounds, read)
+      is some(at) {
+    next = peek(at, bounds, read)
+    if wav.begins_file(next) { fail BadWav.malformed }
+    end = if begins_tags(next, bounds.file_size - at) { skip(at, bounds, read) } else { at }
+    if end == bounds.file_size { return at }
+    from = max(end, at + 1)
+  }
+
+  bounds.file_size
+}
+
+// Any of millions of samples could spell a name, so a chunk's body has to begin rightly too.
+fn begins_tags(next: [u8], left: Size) -> Bool {
+  if tag_size(next, left) is not none { return true }
+  kind = next.slice(8, 12) else return false
+  if next.starts_with("LIST") { return is_printable(kind) }
+  next[..4].equals_no_case_ascii("id3 ") and kind.starts_with("ID3")
+}
+
 fn padding_size(next: [u8]) -> Size? {
   if next is not [0, ..] { return none }
   next.find_where(byte => byte != 0) else next.size

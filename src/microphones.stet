@@ -49,11 +49,17 @@ fn open_input(path: Path) -> Input {
     fail file.error(if kind is :folder { :is_folder } else { :not_file })
   }
 
-  parsed = wav.parse(file.size(), (at, size) => file.read_exact(at, size)) catch BadWav(problem) {
+  parsed = wav.parse(file.size(), (at, size) => read_part(file, at, size)) catch BadWav(problem) {
     fail error.other("{file.name}: {system.unquoted_line(problem.message)}")
   }
 
   Input { file, wav: parsed }
+}
+
+// Ctrl-C is noticed here, since even finding a file's length can take reading all of it.
+fn read_part(file: io.File, at: Int, size: Size) -> List<u8>? {
+  if not tasks.yield_now() { fail file.error(:canceled) }
+  file.read_exact(at, size)
 }
 
 fn track_name(path: Str, channel: Size, channels: Size) -> Name {
@@ -76,12 +82,10 @@ pub fn Microphones.read(self, from: Int, to: Int) -> List<List<i16>> {
 }
 
 fn Input.read(self, from: Int, to: Int) -> List<List<i16>> {
-  if not tasks.yield_now() { fail @file.error(:canceled) }
-
   Wav { format, start, length } = @wav
   first = max(from, 0)
   count = max(min(to, length) - first, 0)
-  bytes = @file.read_exact(start + min(first, length) * format.stride(), count * format.stride())
+  bytes = read_part(@file, start + min(first, length) * format.stride(), count * format.stride())
     else fail @file.error(:changed)
 
   parallel.filled_by(format.channels, channel => {

@@ -2,7 +2,7 @@
 import ./extras { Bounds }
 import ./meeting { Length, SampleRate }
 
-// A size field with this value stands for "see the ds64 chunk", or "up to the end of the file".
+// A size field with this value stands for "see the ds64 chunk", or for a size that's unstated.
 const unknown_size = 0xffff_ffff
 
 const integer_tag = 1
@@ -36,9 +36,7 @@ pub fn Format.stride(self) -> Size { @encoding.bytes * @channels }
 // `read(at, n)` returns n bytes of the file, or none if it ends first.
 pub fn parse<E>(file_size: Size, read: fn(Int, Size) -> List<u8>? fails E) -> Wav {
   riff = read(0, 12) else fail BadWav.not_wav
-  if not (riff.starts_with("RIFF") or riff.starts_with("RF64")) or not riff.ends_with("WAVE") {
-    fail BadWav.not_wav
-  }
+  if not begins_file(riff) { fail BadWav.not_wav }
 
   var at = 12, format: Format? = none, long_size: Size? = none, long_total: Size? = none
   loop {
@@ -51,7 +49,12 @@ pub fn parse<E>(file_size: Size, read: fn(Int, Size) -> List<u8>? fails E) -> Wa
       total = Int(riff.load_le32(4))
       stated_end = 8 + if total == unknown_size { long_total else file_size } else { total }
       bounds = Bounds { file_size, counted: min(stated_end, file_size) }
-      data_size = if size == unknown_size { long_size else rest } else { size }
+      data_size = if size == unknown_size {
+        long_size else unstated_size(known, at, bounds, read)
+      } else {
+        size
+      }
+
       found = locate(known, at, data_size, rest)
 
       // A recorder that died, or ran past 4 GB, leaves a size that would drop the meeting unseen.
@@ -72,6 +75,25 @@ pub fn parse<E>(file_size: Size, read: fn(Int, Size) -> List<u8>? fails E) -> Wa
 
     at += size.round_up(2)
   }
+}
+
+pub fn begins_file(bytes: [u8]) -> Bool {
+  (bytes.starts_with("RIFF") or bytes.starts_with("RF64")) and bytes.slice(8, 12) == "WAVE".bytes
+}
+
+// The size of the samples from `start`, in a file that doesn't give it.
+fn unstated_size<E>(
+  format: Format,
+  start: Size,
+  bounds: Bounds,
+  read: fn(Int, Size) -> List<u8>? fails E,
+) -> Size {
+  end = extras.end_of_samples(start, bounds, read)
+  size = end - start
+
+  // After an odd size, a byte of padding may come before the tags.
+  is_padded = end < bounds.file_size and size % 2 == 0 and size % format.stride() == 1
+  if is_padded { size - 1 } else { size }
 }
 
 // Whether the data chunk that has `size` bytes from `start` holds the whole recording.
