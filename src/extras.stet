@@ -108,12 +108,34 @@ fn later_tag_size<E>(
 ) -> Size? {
   if next.starts_with("TAG") { return id3v1_bytes }
 
-  footer_at = try find(["APETAGEX"], at, bounds, read)
-  footer = try ape_mark(peek(footer_at, bounds, read))
-  size = footer_at + ape_mark_bytes - at
-
   // Up to eight zeros may begin its first item, and those have passed for padding.
-  if not footer.is_header and size <= footer.size <= size + 8 { size } else { none }
+  for start in at - 8..=at {
+    if end_of_ape_items(start, bounds, read) is some(end) { return end + ape_mark_bytes - at }
+  }
+
+  none
+}
+
+// Where their footer begins, if a whole APE tag's items begin at `start`.
+fn end_of_ape_items<E>(
+  start: Size,
+  bounds: Bounds,
+  read: fn(Int, Size) -> List<u8>? fails E,
+) -> Size? {
+  var at = start
+  while at + ape_mark_bytes <= bounds.file_size {
+    next = peek(at, bounds, read)
+    if ape_mark(next) == ApeMark { size: at + ape_mark_bytes - start, is_header: false } {
+      return at
+    }
+
+    // An item is its value's size, its flags, a key, a zero and the value.
+    (key, _) = next[8..].cut(0)
+    if key.is_empty() or not is_printable(key) { break }
+    at += 8 + key.size + 1 + next.load_le32(0)
+  }
+
+  none
 }
 
 // The size of the chunk that `next` begins at `at`. It's none if those may well be samples.

@@ -364,3 +364,19 @@ test "a second recording is refused after one of unstated size too" (between: Li
   second = each(first, header(8000, 1) + to_bytes([7]), long_header(1) + to_bytes([7]))
   expect parsed(first + bytes_of(between) + second + bytes_of(between)) fails :malformed
 }
+
+fn bytes_read_to_parse(file: [u8]) -> Size {
+  var total: Size = 0
+  _ = parse(file.size, (at, size) => {
+    total += size
+    file.slice(at, at + size)
+  })
+
+  total
+}
+
+test "tags all through a file of unstated size don't have it read again and again" {
+  part = to_bytes(sounds.noise(1, 100_000, 9000)) + Extra.id3v2(16).bytes()
+  file = piped_file(fields(1, 1, 16), List.filled(30, part).flat_map(bytes => bytes))
+  expect bytes_read_to_parse(file) < 2 * file.size
+}
