@@ -24,3 +24,11 @@ test "any stretch has every track in step, with zeros before its start and after
     }
   }
 }
+
+test "a recording that's overwritten by one as long isn't read on" {
+  table = open(["long.wav"])
+  expect table.read(0, 3) == [[4, 5, 6]]
+  _ = tasks.sleep(1s)
+  io.open_to_write("long.wav").write_at(44, wav.to_bytes([1, 1, 1, 1, 1, 1]))
+  expect table.read(3, 6) fails io.Error { reason: :changed, .. }
+}
