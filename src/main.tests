@@ -588,3 +588,43 @@ test "whole recordings with tags, chunks and padding encode as they do without" 
       == refusal("the rate is too low: these tracks need at least 24 kbit/s")
   })
 }
+
+// Another program acts just before encode's file operation with this number. It returns how encode
+// ended and what its output then holds, or none if it had finished by then.
+fn disturbed_at(
+  operation: Size,
+  command: Str,
+  act: concurrent fn(),
+) -> (CommandResult, List<u8>?)? {
+  write_file("anna.wav", wav_of(conversation()[0]))
+  write_file("m", "HUDDLE1\nearlier")
+  scenarios.wait(1s)
+  (ended, acted) =
+    sim.pause_at_file_operation(operation, 1m, () => run_command(command), _ => act())
+  if acted is none { return none }
+  (ended, read_file_bytes("m"))
+}
+
+fn success_with(anna: [u8], command: Str) -> (CommandResult, List<u8>?) {
+  write_file("anna.wav", anna)
+  expect run_command(command) == CommandResult {}
+  (CommandResult {}, read_file_bytes("m"))
+}
+
+test "whenever an input is overwritten, encode saves one recording whole or nothing"
+    with scenarios {
+  with_recordings(() => {
+    command = "encode {each("bo.wav anna.wav --speech", "anna.wav bo.wav")} -r 12 -o m"
+    other = wav_of(speech(3, each(555, 600)))
+    whole = [success_with(wav_of(conversation()[0]), command), success_with(other, command)]
+    var operation: Size = 1
+    while disturbed_at(operation, command, () => write_file("anna.wav", other)) is some(outcome) {
+      if not whole.has(outcome) {
+        expect outcome.0 == refusal(`"anna.wav": it has changed since it was read`)
+        expect outcome.1 == "HUDDLE1\nearlier".bytes
+      }
+
+      operation += 1
+    }
+  })
+}

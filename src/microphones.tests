@@ -32,3 +32,12 @@ test "a recording that's overwritten by one as long isn't read on" {
   io.open_to_write("long.wav").write_at(44, wav.to_bytes([1, 1, 1, 1, 1, 1]))
   expect table.read(3, 6) fails io.Error { reason: :changed, .. }
 }
+
+test "a recording is read whole, though another is moved into its place" {
+  table = open(["long.wav"])
+  expect table.read(0, 3) == [[4, 5, 6]]
+  _ = tasks.sleep(1s)
+  if each(false, true) { io.rename("long.wav", "aside.wav") }
+  io.rename("pair.wav", "long.wav")
+  expect table.read(3, 6) == [[7, 8, 9]]
+}
