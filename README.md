@@ -37,6 +37,7 @@ If encode succeeds, each track is one whole recording. Otherwise it exits with 1
 - **A recorder that died** leaves more samples than its header says, so only tags, chunks and zeros may follow the stated samples. A chunk needs a familiar name, such as `LIST` or `bext` (src/extras.stet lists them). Failing that, it has to lie within the size that the header gives for the file, and not end amid zeros before that size does. *Limit:* a whole recording with any other chunk is refused. Unstated samples are dropped if they're all zeros, or happen to spell just such a tag or chunk, with a size that covers the rest of the sound.
 - **Recordings that were joined** in one file are refused, with or without a tag between them. After samples of a stated size, so are bare samples that follow a tag, and a tag that's cut short. *Limit:* nothing inside a tag's or a chunk's own stated size is looked at.
 - **A recording of unstated size,** as from a recorder that writes to a pipe, ends at the first whole ID3 tag, APEv2 tag with a header, or `LIST` or `id3 ` chunk that has only tags, chunks and zeros after it. Zeros before that are sound. *Limit:* any other tag or chunk is played as sound, even one that's cut short or has bare samples after it. Last samples that happen to spell such a tag are dropped.
+- **An input that's written to during encoding** is refused, if its size or modification time changes before the last samples are read. Moving another file into its place is harmless. *Limit:* a mere `touch` is refused too. A write that leaves both the same goes unseen, as when its program puts the time back, or it comes within a tick of the disk's clock (2 seconds on FAT) of the write before.
 
 ## Keeping the speaker clear
 

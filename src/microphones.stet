@@ -8,7 +8,7 @@ import ./meeting { Meeting, Name, Track }
 import ./wav { BadWav, Wav }
 
 pub type Microphones { pub readonly meeting: Meeting, inputs: List<Input> }
-type Input { file: io.File, wav: Wav }
+type Input { file: io.File, when_opened: io.Stat, wav: Wav }
 
 pub fn open(paths: [Path]) -> Microphones {
   require paths.size > 0
@@ -44,16 +44,29 @@ pub fn open(paths: [Path]) -> Microphones {
 
 fn open_input(path: Path) -> Input {
   file = io.open(path)
-  kind = file.stat().kind
+  when_opened = file.stat()
+  kind = when_opened.kind
   if kind is not :file {
     fail file.error(if kind is :folder { :is_folder } else { :not_file })
   }
 
-  parsed = wav.parse(file.size(), (at, size) => read_part(file, at, size)) catch BadWav(problem) {
+  parsed = wav.parse(
+    when_opened.size,
+    (at, size) => read_part(file, at, size),
+  ) catch BadWav(problem) {
+    check_unchanged(file, when_opened)
     fail error.other("{file.name}: {system.unquoted_line(problem.message)}")
   }
 
-  Input { file, wav: parsed }
+  Input { file, when_opened, wav: parsed }
+}
+
+// This asks the open file and not its name, since moving another into its place does no harm.
+fn check_unchanged(file: io.File, when_opened: io.Stat) {
+  now = file.stat()
+  if now.size != when_opened.size or now.modified != when_opened.modified {
+    fail file.error(:changed)
+  }
 }
 
 // Ctrl-C is noticed here, since even finding a file's length can take reading all of it.
@@ -87,6 +100,9 @@ fn Input.read(self, from: Int, to: Int) -> List<List<i16>> {
   count = max(min(to, length) - first, 0)
   bytes = read_part(@file, start + min(first, length) * format.stride(), count * format.stride())
     else fail @file.error(:changed)
+
+  // This has to come after the read, or a write between the two would go unseen.
+  check_unchanged(@file, @when_opened)
 
   parallel.filled_by(format.channels, channel => {
     var samples = List.filled(to - from, i16(0))
