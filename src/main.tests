@@ -628,3 +628,15 @@ test "whenever an input is overwritten, encode saves one recording whole or noth
     }
   })
 }
+
+test "a rumble isn't talk, though a voice that's no louder is" with scenarios {
+  with_recordings(() => {
+    voice = silence(4100) + speech(1, 3280, 50.0) + silence(4920)
+    rumble = sounds.rumble(2, voice.size, 0.003, 60.0)
+    write_file("anna.wav", wav_of(mixed(voice, sounds.noise(3, voice.size, 1)), 8200))
+    write_file("dee.wav", wav_of(mixed(rumble, sounds.noise(4, voice.size, 1)), 8200))
+    expect run_command("encode anna.wav dee.wav --rate 48 --speech --out m") == CommandResult {}
+    expect run_command("talk m")
+      == talk_time(["1,anna,0.400,100,1,0.400", "2,dee,0.000,0,0,0.000", "0,,1.100,,,"])
+  })
+}

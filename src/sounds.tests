@@ -40,6 +40,17 @@ pub fn ringing(seed: u64, size: Size, pitch: F64, sharpness: F64) -> List<i16> {
   scaled(wave, 8000.0)
 }
 
+// Steady noise that falls away above one pitch, which is a share of the sample rate.
+pub fn rumble(seed: u64, size: Size, pitch: F64, peak: F64) -> List<i16> {
+  kept = (-tau * pitch).exp()
+  var wave = noise(seed, size, 1000).map(sample => F64(sample))
+  for _ in 0..2 {
+    for i in 1..size { wave[i] += kept * wave[i - 1] }
+  }
+
+  scaled(wave, peak)
+}
+
 pub fn noise(seed: u64, size: Size, peak: Int) -> List<i16> {
   var rng = random.new(seed), samples = List<i16>()
   for _ in 0..size { samples.push(i16(rng.between(-peak, peak))) }
