@@ -160,3 +160,47 @@ test "a silent microphone with an offset doesn't take the lead by ending inside 
   tracks = [sounds.noise(1, 210, 300), List.filled(each(50, 210), i16(1000))]
   expect leaders_of(tracks) == List.filled(11, 0)
 }
+
+type RumbleHertz = Int where 10 <= it <= 150
+type RumblePeak = Int where 30 <= it <= 10_000
+
+test "a rumble on any seats changes neither who leads nor the pauses" (
+  seed: u64,
+  hertz: RumbleHertz,
+  peak: RumblePeak,
+  rumbles: [Bool; 3],
+  hiss: Bool,
+) {
+  sample_rate = [8000, 16_000, 44_100, 48_000, 96_000][Int(seed % 5)]
+
+  // The first and last seats speak for 15 frames each, only twice as loudly as the rumble.
+  turn = speech(seed, 2400, F64(2 * peak))
+  tracks = List.filled_by(3, seat => {
+    voices = silence(4800)
+      + heard(turn, 0, [1.0, 0.1, 0.05][seat])
+      + silence(4800)
+      + heard(turn, 0, [0.05, 0.1, 1.0][seat])
+      + silence(1600)
+    size = 2 * sample_rate
+    own = seed ^ u64(seat)
+    rumble = sounds.rumble(
+      own,
+      size,
+      F64(hertz) / F64(sample_rate),
+      if rumbles[seat] { F64(peak) } else { 0.0 },
+    )
+    room = mixed(rumble, sounds.noise(~own, size, if hiss { 1 } else { 0 }))
+    mixed(List.filled_by(size, i => voices[i * 8000 / sample_rate]), room)
+  })
+
+  leads = speech_leads(
+    recordings.meeting_of(tracks, sample_rate),
+    Trims(),
+    100,
+    (from, to) => tracks.map(track => window(track, from, to - from)),
+  )
+
+  seats = leads.map(lead => if lead.is_pause { 0 } else { lead.leader + 1 })
+  expect seats.chunks_by(seat => seat).map(run => (run[0], run.size))
+    == [(0, 30), (1, 15), (0, 30), (3, 15), (0, 10)]
+}

@@ -106,6 +106,38 @@ def check_talk_time(tracks):
     assert spoken["eli"] >= 2.5 and spoken["cy"] >= 3, spoken
 
 
+def with_rumble(samples, rng):
+    y = z = 0
+    rumbling = array("h")
+    for sample in samples:
+        y = 0.98 * y + rng.gauss(0, 1)
+        z = 0.98 * z + y
+        rumbling.append(sample + round(z / 2))
+    return rumbling
+
+
+def expect_talk_time(tracks, sample_rate, pauses, tolerance):
+    """Compares with the times that the plain demo has always had."""
+    cy, eli = {16000: ("3.84", "2.66"), 48000: ("3.42", "3.08")}[sample_rate]
+    expected = {"anna": "3", "cy": cy, "eli": eli, "": pauses}
+    huddle("encode", *write_all(tracks, sample_rate), "--rate", 96, "--speech", "--out", "s.huddle")
+    spoken = talk_time("s")
+    for name, seconds in spoken.items():
+        assert abs(seconds - Decimal(expected.get(name, 0))) <= Decimal(tolerance), spoken
+
+
+def check_rumble(tracks):
+    """The demo goes on with 20 seconds of hiss, and Dee's seat or all of them hear a rumble."""
+    rng = random.Random(1)
+    plain = {
+        name: samples + array("h", (round(rng.uniform(-8, 8)) for _ in range(20 * 16000)))
+        for name, samples in tracks.items()
+    }
+    rumbling = {name: with_rumble(samples, rng) for name, samples in plain.items()}
+    for room in {**plain, "dee": rumbling["dee"]}, rumbling:
+        expect_talk_time(room, 16000, "20.5", tolerance="0.5")
+
+
 def check_lively_room(tracks):
     """Each seat also hears the room, too late for a copy to explain, so the listeners earn bits."""
     room = [sum(samples) // 16 for samples in zip(*tracks.values())]
@@ -165,9 +197,12 @@ if __name__ == "__main__":
     demo = record(16000)
     check_meeting(demo, 16000, 96)
     check_talk_time(demo)
+    expect_talk_time(demo, 16000, "0.5", tolerance="0.1")
+    check_rumble(demo)
     check_lively_room(demo)
     studio = record(48000)
     check_meeting(studio, 48000, 256)
+    expect_talk_time(studio, 48000, "0.5", tolerance="0.1")
     check_long_meeting(studio, minutes=2)
     check_most_tracks(255, 48000, seconds=0.6)  # slow/largest.py times this, on an optimized build.
     check_interruption()
