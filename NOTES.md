@@ -14,7 +14,7 @@ None.
 8. With `--speech`, every timeline row that names a seat begins at a frame where that seat's microphone is live.
 9. The seconds that `talk` prints agree with the timeline, and add up to exactly the meeting's printed length.
 10. Marking a pause drops no sound: it's coded like any other frame.
-11. Without `--leader-bits`, encoding gives the same bytes as it did before that option, with `--speech` too. With neither, it gives the bytes that it did before both. Old files still open.
+11. Without `--speech`, a whole recording encodes to the bytes that it always has. Old files still give the same tracks, timeline and talk time.
 12. With `--leader-bits N`, no frame's leader is stored with fewer than N bits a sample.
 13. `--leader-bits` never changes who leads, so the timeline and talk time are the same with it as without.
 14. When encoding succeeds, each track is one whole recording, with nothing dropped, added or mixed in, within the limits that README.md gives.
@@ -48,8 +48,9 @@ None.
 - Without `--speech`, the loudest microphone takes the lead at once if it has over three times the leader's energy, and otherwise after being loudest for five frames in a row. There are no pauses, and a track that has ended, or is empty, may lead while every other is perfectly silent.
 
 With `--speech`:
-- Each track's own full frames are cut into stretches of 500. A shorter remainder, and any partial last frame, belongs to the stretch before, if there is one. With a stretch's n full frames sorted by rising energy, its *background* is the energy at place n/20, rounded down and counting from 0, or 0 if n is 0. Frames with no energy count too, so a muted microphone sets its own background.
-- A track is *live* in a frame whose energy is over eight times its background. Its *level*, live or not, is energy minus background, and at least 0. A track that has ended is never live.
+- A frame's *treble* is the energy of its samples around a moving average, rounded down. Each sample's average covers it and a millisecond each way, in whole samples, and it counts only if all of those are in the frame.
+- Each track's own full frames are cut into stretches of 500. A shorter remainder, and any partial last frame, belongs to the stretch before, if there is one. With a stretch's n full frames sorted by rising energy, its *background* is the energy at place n/20, rounded down and counting from 0, or 0 if n is 0. Its treble's background is found in the same way, separately. Frames with no energy count too, so a muted microphone sets its own background.
+- A track is *live* in a frame whose treble is over eight times its treble's background. Its *level*, live or not, is energy minus background, and at least 0. A track that has ended is never live.
 - A frame with no live track is *quiet*. A whole run of quiet frames is a *pause* if it has 25 or more, or begins or ends the meeting.
 - The *challenger* is the live track with the highest level, the earlier on a tie. It leads at once in the first frame, after a pause, or with over three times the leader's level. Otherwise it leads on its fifth frame in a row as challenger with a level above the leader's, so a quiet frame ends that count. Quiet frames keep the leader, who is track 1 until any track is live.
 - Each pause is a timeline row with track 0 and no name. `inspect` still shows those frames' leader.

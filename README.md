@@ -54,7 +54,7 @@ The rate has to be over N times the sample rate in kHz: five bits for the demo's
     tmp/huddle encode tmp/seats/*.wav --rate 96 --speech --trim 2=-12 --out tmp/meeting.huddle
     tmp/huddle talk tmp/meeting.huddle
 
-Normally the loudest microphone leads, even if all it hears is a fan, and someone always leads. With **`--speech`**, a microphone can only take the lead while it's *live*, with over eight times the energy of its own background. If none is live for half a second, or at the meeting's start or end, that's a pause. A pause's sound is kept, and the timeline gives it a row such as `3.000,3.500,0,`.
+Normally the loudest microphone leads, even if all it hears is a fan, and someone always leads. With **`--speech`**, a microphone can only take the lead while it's *live*, with over eight times the *treble* of its own background. Treble is the energy that's left when the lowest pitches are turned down (50 Hz by 36 dB, 200 Hz by 12, and 500 Hz not at all), so a steady rumble isn't live. If none is live for half a second, or at the meeting's start or end, that's a pause. A pause's sound is kept, and the timeline gives it a row such as `3.000,3.500,0,`.
 
 A microphone that's turned up can still take its neighbours' speech. **`--trim 2=-12,5=3`** counts track 2 as 12 dB quieter, and track 5 as 3 dB louder, when the leader is chosen. It needs `--speech`, takes whole decibels from -40 to 40, and doesn't change how loud a track is exported.
 
@@ -75,12 +75,15 @@ It goes by energy alone, so it has limits:
 - Two people at once count as one.
 - Any sudden noise counts as speech.
 - So may a steady one, in the stretch of 10 to 20 seconds where it starts or stops. That includes a microphone's own hiss, where it's muted or unmuted.
+- A noise that swells and fades may count too, if it reaches well above 100 Hz, or is so loud that what's left of it still drowns the microphone's hiss.
+- The lead among live microphones goes by all of their energy. So a rumble that's as loud as a voice can take some of that speaker's time, or hide them.
+- A faint voice with almost nothing above 200 Hz may count as a pause.
 
 ## What's proved
 
 NOTES.md has the rules, and this says which parts of them are proved. Unless it says otherwise, a proof is about runs that finish.
 
-They all share one gap. These jobs are only tested: passing on the options that you typed, finding a WAV file's samples and its length, measuring each microphone's energy, and the bytes that are finally saved or printed. REVIEWS.md has cases where a WAV file is read wrongly.
+They all share one gap. These jobs are only tested: passing on the options that you typed, finding a WAV file's samples and its length, noticing that it has changed, measuring each microphone's energy and treble, and the bytes that are finally saved or printed. So all of "Whole recordings" is only tested, and so is that a rumble isn't talk.
 
 **Length and alignment**
 - encode writes every frame once and in order, and decode reads them so, in *blocks* of half a second. The frames cover each track's samples once.
@@ -122,4 +125,4 @@ One thing is assumed: that the trial coding doesn't crash. `stet prove` lists it
 
 ## What's only tested
 
-Besides what's named above: sound quality, speed, that an encoding without `--leader-bits` has the bytes that it always had, the refusal of damaged files, and what's left after a kill, a power cut or a failing disk. src/plain_allocation.tests is a model of the spare bits that measures errors for itself. test/talk_model.py compares the built program's leaders, timeline and talk time with a model's. test/round_trip.py runs it on the demo, and slow/largest.py times an hour's meeting and the largest tables that have to beat playback.
+Besides what's named above: sound quality, speed, that an encoding with no options but its rate has the bytes that it always had, the refusal of damaged files, and what's left after a kill, a power cut or a failing disk. src/plain_allocation.tests is a model of the spare bits that measures errors for itself. test/talk_model.py compares the built program's leaders, timeline and talk time with a model's. test/round_trip.py runs it on the demo, and slow/largest.py times an hour's meeting and the largest tables that have to beat playback.

@@ -11,11 +11,10 @@ fn backgrounds(lengths: [Length]) -> List<List<Energy>> {
   var found = List.filled(lengths.size, List<Energy>())
   each_frame(
     meeting,
-    span => List.filled_by(
-      span.end - span.first,
-      offset => List<Energy>.filled(lengths.size, 2000 - span.first - offset),
-    ),
-    readings => for track, reading in readings { found[track].push(reading.background) },
+    span => List.filled_by(span.end - span.first, offset => List.filled(lengths.size, Sound {
+      energy: 2000 - span.first - offset,
+    })),
+    readings => for track, reading in readings { found[track].push(reading.background.energy) },
   )
 
   found
@@ -44,13 +43,23 @@ test "each track is cut by its own length, and one with no full frame has no bac
 }
 
 test "the background is the quietest of 19 frames, and the second quietest of 20" {
-  expect background_of(List<Energy>.filled(18, 9) + [4]) == 4
-  expect background_of(List<Energy>.filled(19, 9) + [4]) == 9
+  (usual, least) = (Sound { energy: 9, treble: 5 }, Sound { energy: 4, treble: 3 })
+  expect background_of(List.filled(18, usual) + [least]) == least
+  expect background_of(List.filled(19, usual) + [least]) == usual
 }
 
-test "a track is live above eight times its background, and has a level either way" {
-  readings = [3, 10, 80, 81].map(energy => Reading { energy, background: 10 })
-  expect readings.map(reading => reading.is_live()) == [false, false, false, true]
+test "a background's energy and treble needn't come from one frame" {
+  expect background_of([Sound { energy: 9, treble: 2 }, Sound { energy: 4, treble: 3 }])
+    == Sound { energy: 4, treble: 2 }
+}
+
+test "a track is live above eight times its background's treble, and has a level either way" {
+  readings = [(3, 17), (10, 0), (80, 17), (81, 16)].map(((energy, treble)) => Reading {
+    sound: Sound { energy, treble },
+    background: Sound { energy: 10, treble: 2 },
+  })
+
+  expect readings.map(reading => reading.is_live()) == [true, false, true, false]
   expect readings.map(reading => reading.level()) == [0, 0, 70, 71]
-  expect not Reading { energy: 0, background: 0 }.is_live()
+  expect not Reading { sound: Sound {}, background: Sound {} }.is_live()
 }

@@ -9,7 +9,8 @@ import ./excerpt { Excerpt }
 import ./field
 import ./frame { Frame, Layout }
 import ./leader { Follower, Lead }
-import ./meeting { Energy, Length, Meeting }
+import ./meeting { Length, Meeting }
+import ./sound { Sound }
 import ./speech
 import ./trim { Trims }
 import ./voice { Width }
@@ -132,28 +133,31 @@ fn speech_leads<E>(
   read: fn(Int, Int) -> List<List<i16>> fails E,
 ) -> List<Lead> {
   speech.leads(meeting, trims, span => {
-    span.split(batch_frames).flat_map(part => read_batch(part, meeting, read).energies(meeting))
+    span.split(batch_frames).flat_map(part => {
+      read_batch(part, meeting, read)
+        .measure(meeting, samples => Sound.of(samples, meeting.sample_rate))
+    })
   })
 }
 
 // A leader depends on the frames before it, so leaders are chosen before the blocks go their ways.
 fn Batch.loudest_leads(self, meeting: Meeting, edit follower: Follower) -> List<Lead> {
   var leads = List<Lead>()
-  for energies in @energies(meeting) { leads.push(Lead { leader: u8(follower.next(energies)) }) }
+  for energies in @measure(meeting, leader.loudness) {
+    leads.push(Lead { leader: u8(follower.next(energies)) })
+  }
+
   leads
 }
 
-// Every track's energy in each frame.
-fn Batch.energies(self, meeting: Meeting) -> List<List<Energy>> {
-  parallel.filled_by(@span.end - @span.first, offset => @energies_in(meeting, @span.first + offset))
-}
-
-// The zeros after a track's end are left out, since the drop to them from an offset would seem
-// loud.
-fn Batch.energies_in(self, meeting: Meeting, number: Length) -> List<Energy> {
-  start = meeting.reach() + (number - @span.first) * meeting.frame_size()
-  sizes = meeting.sizes_in(number)
-  List.filled_by(sizes.size, track => leader.loudness(@tracks[track][start..][..sizes[track]]))
+// What `meter` finds for every track in each frame. The zeros after a track's end are left out,
+// since the drop to them from an offset would seem loud.
+fn Batch.measure<T: Plain>(self, meeting: Meeting, meter: pure fn([i16]) -> T) -> List<List<T>> {
+  parallel.filled_by(@span.end - @span.first, offset => {
+    start = meeting.reach() + offset * meeting.frame_size()
+    sizes = meeting.sizes_in(@span.first + offset)
+    List.filled_by(sizes.size, track => meter(@tracks[track][start..][..sizes[track]]))
+  })
 }
 
 // Bits that a frame can't use go to the next one in its block.

@@ -3,17 +3,18 @@
 import ./background { Reading }
 import ./container { Span }
 import ./leader { Follower, Lead, Level }
-import ./meeting { Energy, Meeting }
+import ./meeting { Meeting }
+import ./sound { Sound }
 import ./trim { Trims }
 
 // A run of quiet frames is a pause if it has this many, or if it begins or ends the meeting.
 const min_pause_frames = 25
 
-// Returns every frame's lead. `measure` returns every track's energy in each frame of a span.
+// Returns every frame's lead. `measure` returns every track's sound in each frame of a span.
 pub fn leads<E>(
   meeting: Meeting,
   trims: Trims,
-  measure: fn(Span) -> List<List<Energy>> fails E,
+  measure: fn(Span) -> List<List<Sound>> fails E,
 ) -> List<Lead> {
   var listener = Listener(trims)
   background.each_frame(meeting, measure, readings => listener.hear(readings))
@@ -47,7 +48,7 @@ spec fn follow_speech(leads: [Lead], heard: [List<Reading>]) -> Bool {
 }
 
 spec fn is_live(track: Int, readings: [Reading]) -> Bool {
-  readings.get(track) is some(reading) and reading.energy > 8 * reading.background
+  readings.get(track) is some(reading) and reading.sound.treble > 8 * reading.background.treble
 }
 
 spec fn is_quiet(readings: [Reading]) -> Bool {

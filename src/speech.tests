@@ -1,9 +1,15 @@
+import ./meeting { Energy }
+
 // Three tracks, of which the last has a fan's background. A pause's frames are in brackets.
 fn heard(script: [(Size, [Energy; 3])], trims: [Text] = []) -> Text {
   backgrounds = [10, 10, 1000]
   var listener = Listener(trim.parse(trims))
   for (frames, energies) in script {
-    readings = List.filled_by(3, i => Reading { energy: energies[i], background: backgrounds[i] })
+    readings = List.filled_by(3, i => Reading {
+      sound: all_treble(energies[i]),
+      background: all_treble(backgrounds[i]),
+    })
+
     for _ in 0..frames { listener.hear(readings) }
   }
 
@@ -15,6 +21,8 @@ fn heard(script: [(Size, [Energy; 3])], trims: [Text] = []) -> Text {
     })
     .join(" ")
 }
+
+fn all_treble(energy: Energy) -> Sound { Sound { energy, treble: energy } }
 
 const quiet: [Energy; 3] = [10, 80, 8000]
 const first: [Energy; 3] = [110, 10, 1000]

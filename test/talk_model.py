@@ -14,16 +14,30 @@ def energy(samples):
     return sum(s * s for s in samples) - sum(samples) ** 2 // len(samples) if samples else 0
 
 
-def readings(samples, size, frames):
-    """Whether the track is live, and its level, in each of the meeting's frames."""
-    energies = [energy(samples[frame * size:][:size]) for frame in range(frames)]
-    full = energies[:len(samples) // size]
+def treble(samples, side):
+    """Each sample counts around the average of itself and `side` more each way, if it has those."""
+    width = 2 * side + 1
+    windows = [samples[first:first + width] for first in range(len(samples) - width + 1)]
+    return sum((width * window[side] - sum(window)) ** 2 for window in windows) // width ** 2
+
+
+def with_backgrounds(values, full_frames):
+    full = values[:full_frames]
     stretches = [full[first:first + 500] for first in range(0, len(full), 500)] or [[]]
     if len(stretches) > 1 and len(stretches[-1]) < 500:
         stretches[-2:] = [stretches[-2] + stretches[-1]]
     floors = [sorted(stretch)[len(stretch) // 20] if stretch else 0 for stretch in stretches]
-    backgrounds = [floors[min(frame // 500, len(floors) - 1)] for frame in range(frames)]
-    return [(e > 8 * b, max(e - b, 0)) for e, b in zip(energies, backgrounds)]
+    return [(value, floors[min(i // 500, len(floors) - 1)]) for i, value in enumerate(values)]
+
+
+def readings(samples, sample_rate, frames):
+    """Whether the track is live, and its level, in each of the meeting's frames."""
+    size = sample_rate // 50
+    parts = [samples[frame * size:][:size] for frame in range(frames)]
+    full = len(samples) // size
+    trebles = with_backgrounds([treble(part, sample_rate // 1000) for part in parts], full)
+    energies = with_backgrounds([energy(part) for part in parts], full)
+    return list(zip((t > 8 * b for t, b in trebles), (max(e - b, 0) for e, b in energies)))
 
 
 def pauses_in(heard):
@@ -93,15 +107,26 @@ def make_tracks(rng, size):
     return tracks
 
 
-def check(seed, leader_bits=None):
+def add_slopes(rng, tracks, size):
+    """A slope has energy but no treble, so it changes a track's level and not whether it's live."""
+    for samples in tracks.values():
+        for i in range(len(samples)):
+            if i % size == 0:
+                slope = rng.choice([0, 1, -3, 20])
+            samples[i] += slope * (i % size)
+
+
+def check(seed, leader_bits=None, has_slopes=False):
     rng = random.Random(seed)
     sample_rate = rng.choice([1000, 1050, 1099])
     size = sample_rate // 50
     tracks = make_tracks(rng, size)
+    if has_slopes:
+        add_slopes(rng, tracks, size)
     trims = [rng.choice([0, 0, 0, -40, -20, -7, 3, 20, 40]) for _ in tracks]
     length = max(map(len, tracks.values()))
     frames = -(-length // size)
-    heard = list(zip(*(readings(samples, size, frames) for samples in tracks.values())))
+    heard = list(zip(*(readings(samples, sample_rate, frames) for samples in tracks.values())))
     pauses = pauses_in(heard)
     leaders = leaders_in(heard, pauses, trims)
 
@@ -119,7 +144,7 @@ def check(seed, leader_bits=None):
     if leader_bits:
         rate, options = rate + 2 * leader_bits, ["--leader-bits", leader_bits]
     trim = ",".join(f"{number}={decibels}" for number, decibels in enumerate(trims, 1))
-    inputs, out = write_all(tracks, sample_rate), f"model-{seed}-{leader_bits}"
+    inputs, out = write_all(tracks, sample_rate), f"model-{seed}-{leader_bits}-{has_slopes}"
     huddle("encode", *inputs, "--rate", rate, "--speech", "--trim", trim, *options,
            "--out", "model.huddle")
     assert 8 * os.path.getsize("model.huddle") * sample_rate <= 1000 * rate * length
@@ -144,3 +169,5 @@ if __name__ == "__main__":
         print("seed", seed)
         check(seed)
         check(seed, leader_bits=2 + seed % 15)
+        if seed % 3 == 0:
+            check(seed, has_slopes=True)
