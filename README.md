@@ -125,4 +125,4 @@ One thing is assumed: that the trial coding doesn't crash. `stet prove` lists it
 
 ## What's only tested
 
-Besides what's named above: sound quality, speed, that an encoding with no options but its rate has the bytes that it always had, the refusal of damaged files, and what's left after a kill, a power cut or a failing disk. src/plain_allocation.tests is a model of the spare bits that measures errors for itself. test/talk_model.py compares the built program's leaders, timeline and talk time with a model's. test/round_trip.py runs it on the demo, and slow/largest.py times an hour's meeting and the largest tables that have to beat playback.
+Besides what's named above: sound quality, speed, that an encoding with no options but its rate has the bytes that it always had, the refusal of damaged files, and what's left after a kill, a power cut or a failing disk. src/plain_allocation.tests is a model of the spare bits that measures errors for itself. test/talk_model.py compares the built program's leaders, timeline and talk time with a model's. test/round_trip.py runs it on the demo, test/whole_recordings.py on stale, joined and piped files, and slow/largest.py times an hour's meeting and the largest tables that have to beat playback.
