@@ -32,11 +32,11 @@ The format is described at the top of src/container.stet and src/frame.stet.
 
 ## Whole recordings
 
-If encode succeeds, each track is one whole recording. Otherwise it exits with 1, names the file and leaves any earlier output as it was. A file can't always show whether it's whole, so each of these rules has a limit.
+If encode succeeds, each track is one whole recording. It refuses any other input: it exits with 1, names the file and leaves any earlier output as it was. A file can't always show whether it's whole, so each of these rules has a limit.
 
 - **A recorder that died** leaves more samples than its header says, so only tags, chunks and zeros may follow the stated samples. A chunk needs a familiar name, such as `LIST` or `bext` (src/extras.stet lists them). Failing that, it has to lie within the size that the header gives for the file, and not end amid zeros before that size does. *Limit:* a whole recording with any other chunk is refused. Unstated samples are dropped if they're all zeros, or happen to spell just such a tag or chunk, with a size that covers the rest of the sound.
 - **Recordings that were joined** in one file are refused, with or without a tag between them. After samples of a stated size, so are bare samples that follow a tag, and a tag that's cut short. *Limit:* nothing inside a tag's or a chunk's own stated size is looked at.
-- **A recording of unstated size,** as from a recorder that writes to a pipe, ends at the first whole ID3 tag, APEv2 tag with a header, or `LIST` or `id3 ` chunk that has only tags, chunks and zeros after it. Zeros before that are sound. *Limit:* any other tag or chunk is played as sound, even one that's cut short or has bare samples after it. Last samples that happen to spell such a tag are dropped.
+- **A recording of unstated size,** as from a recorder that writes to a pipe, ends at the first whole ID3 tag, APEv2 tag with a header, or `LIST` or `id3 ` chunk that has only tags, chunks and zeros after it. Zeros before that are sound. *Limit:* any other tag or chunk is played as sound. So is one that's cut short or has bare samples after it, and an ID3v1 tag that neither ends the file nor follows another tag. Last samples that happen to spell such a tag are dropped.
 - **An input that's written to during encoding** is refused, if its size or modification time changes before the last samples are read. Moving another file into its place is harmless. *Limit:* a mere `touch` is refused too. A write that leaves both the same goes unseen, as when its program puts the time back, or it comes within a tick of the disk's clock (2 seconds on FAT) of the write before.
 
 ## Keeping the speaker clear
@@ -75,7 +75,7 @@ It goes by energy alone, so it has limits:
 - Two people at once count as one.
 - Any sudden noise counts as speech.
 - So may a steady one, in the stretch of 10 to 20 seconds where it starts or stops. That includes a microphone's own hiss, where it's muted or unmuted.
-- A noise that swells and fades may count too, if it reaches well above 100 Hz, or is so loud that what's left of it still drowns the microphone's hiss.
+- A rumble may still count if it throbs around one pitch, and is so high or so loud that its treble is well above the microphone's hiss.
 - The lead among live microphones goes by all of their energy. So a rumble that's as loud as a voice can take some of that speaker's time, or hide them.
 - A faint voice with almost nothing above 200 Hz may count as a pause.
 

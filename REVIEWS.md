@@ -1,5 +1,7 @@
 # Reviews
 
+Bugs 1, 3, 4 and 6 have been fixed, and so has the second review's first limit, the rumble. The owner has left the other findings as they are.
+
 ## 2027-01-08, of e2820d5
 
 Five bugs, none of which is a panic or breaks the rate. Below, `seats` is from `python3 demo/make_meeting.py seats`, and `tag` prints a 26-byte ID3v2 tag:
