@@ -1,11 +1,5 @@
 // Tells sound from the *extras* that may follow a WAV file's samples: chunks, tags and padding.
-import ./wav { BadWav }
-
-// How much of what follows the samples is read at a time.
-const peeked_bytes = 4096
-
-// How much is searched at a time.
-const searched_bytes = 1 << 16
+import ./wav_file { BadWav, WavFile, begins_wav }
 
 const id3v1_bytes = 128
 const ape_mark_bytes = 32
@@ -20,18 +14,18 @@ const familiar_chunks: List<Text> = [
 ]
 
 // The size in the file's header covers its first `counted` bytes.
-pub data Bounds { file_size: Size, counted: Size }
+pub data Extras<F: WavFile> { file: read F, counted: Size }
 
-// Returns where the run of whole extras that begins at `from` ends. `read` is as for `wav.parse`.
-pub fn skip<E>(from: Size, bounds: Bounds, read: fn(Int, Size) -> List<u8>? fails E) -> Size {
+// Returns where the run of whole extras that begins at `from` ends.
+pub fn Extras.skip(self, from: Size) -> Size {
   var at = from, is_tagged = false
-  while at < bounds.file_size {
-    next = peek(at, bounds, read)
-    tag = tag_size(next, bounds.file_size - at)
-    var found = tag else padding_size(next) else chunk_size(next, at, bounds, read)
-    if found is none and is_tagged { found = later_tag_size(next, at, bounds, read) }
+  while at < @file.size() {
+    next = @file.peek(at)
+    tag = tag_size(next, @file.size() - at)
+    var found = tag else padding_size(next) else @chunk_size(next, at)
+    if found is none and is_tagged { found = @later_tag_size(next, at) }
     size = found else break
-    if size > bounds.file_size - at { break }
+    if size > @file.size() - at { break }
     at += size
     if tag is not none { is_tagged = true }
   }
@@ -41,22 +35,17 @@ pub fn skip<E>(from: Size, bounds: Bounds, read: fn(Int, Size) -> List<u8>? fail
 
 // Returns where samples of unstated size end, which is at the first tag or list that has only
 // extras after it. It fails if another recording begins before that.
-pub fn end_of_samples<E>(
-  start: Size,
-  bounds: Bounds,
-  read: fn(Int, Size) -> List<u8>? fails E,
-) -> Size {
+pub fn Extras.end_of_samples(self, start: Size) -> Size {
   var from = start
-  while find(["ID3", "id3 ", "TAG", "APETAGEX", "LIST", "RIFF", "RF64"], from, bounds, read)
-      is some(at) {
-    next = peek(at, bounds, read)
-    if wav.begins_file(next) { fail BadWav.malformed }
-    end = if begins_tags(next, bounds.file_size - at) { skip(at, bounds, read) } else { at }
-    if end == bounds.file_size { return at }
+  while @file.find(["ID3", "id3 ", "TAG", "APETAGEX", "LIST", "RIFF", "RF64"], from) is some(at) {
+    next = @file.peek(at)
+    if begins_wav(next) { fail BadWav.malformed }
+    end = if begins_tags(next, @file.size() - at) { @skip(at) } else { at }
+    if end == @file.size() { return at }
     from = max(end, at + 1)
   }
 
-  bounds.file_size
+  @file.size()
 }
 
 // Any of millions of samples could spell a name, so a chunk's body has to begin rightly too.
@@ -100,31 +89,22 @@ fn ape_mark(next: [u8]) -> ApeMark? {
 
 // These begin too much like samples to be believed unless another tag came first: an ID3v1 tag that
 // doesn't end the file, and an APE tag that has only a footer.
-fn later_tag_size<E>(
-  next: [u8],
-  at: Size,
-  bounds: Bounds,
-  read: fn(Int, Size) -> List<u8>? fails E,
-) -> Size? {
+fn Extras.later_tag_size(self, next: [u8], at: Size) -> Size? {
   if next.starts_with("TAG") { return id3v1_bytes }
 
   // Up to eight zeros may begin its first item, and those have passed for padding.
   for start in at - 8..=at {
-    if end_of_ape_items(start, bounds, read) is some(end) { return end + ape_mark_bytes - at }
+    if @end_of_ape_items(start) is some(end) { return end + ape_mark_bytes - at }
   }
 
   none
 }
 
 // Where their footer begins, if a whole APE tag's items begin at `start`.
-fn end_of_ape_items<E>(
-  start: Size,
-  bounds: Bounds,
-  read: fn(Int, Size) -> List<u8>? fails E,
-) -> Size? {
+fn Extras.end_of_ape_items(self, start: Size) -> Size? {
   var at = start
-  while at + ape_mark_bytes <= bounds.file_size {
-    next = peek(at, bounds, read)
+  while at + ape_mark_bytes <= @file.size() {
+    next = @file.peek(at)
     if ape_mark(next) == ApeMark { size: at + ape_mark_bytes - start, is_header: false } {
       return at
     }
@@ -139,12 +119,7 @@ fn end_of_ape_items<E>(
 }
 
 // The size of the chunk that `next` begins at `at`. It's none if those may well be samples.
-fn chunk_size<E>(
-  next: [u8],
-  at: Size,
-  bounds: Bounds,
-  read: fn(Int, Size) -> List<u8>? fails E,
-) -> Size? {
+fn Extras.chunk_size(self, next: [u8], at: Size) -> Size? {
   size = 8 + Int(try next.le32(4))
   if familiar_chunks.any(name => next.starts_with(name)) { return size }
 
@@ -153,11 +128,11 @@ fn chunk_size<E>(
 
   // Any other chunk needs the header to count it, give or take a byte of padding.
   end = at + size
-  if end > bounds.counted + 1 { return none }
+  if end > @counted + 1 { return none }
 
   // A dead recorder's header may count all that it reserved, but then a false chunk ends in zeros.
-  if end < bounds.counted - 1 {
-    around_end = read(end - 8, 10) else fail BadWav.cut_short
+  if end < @counted - 1 {
+    around_end = @file.read(end - 8, 10) else fail BadWav.cut_short
     if around_end.all(byte => byte == 0) { return none }
   }
 
@@ -165,29 +140,3 @@ fn chunk_size<E>(
 }
 
 fn is_printable(name: [u8]) -> Bool { name.all(byte => byte is ' '..='~') }
-
-fn peek<E>(
-  at: Size,
-  bounds: Bounds,
-  read: fn(Int, Size) -> List<u8>? fails E,
-  most: Size = peeked_bytes,
-) -> List<u8> {
-  read(at, min(bounds.file_size - at, most)) else fail BadWav.cut_short
-}
-
-// Where any of these words first begins, from `from` on.
-fn find<E>(
-  words: [Str],
-  from: Size,
-  bounds: Bounds,
-  read: fn(Int, Size) -> List<u8>? fails E,
-) -> Size? {
-  for first in from..bounds.file_size by searched_bytes {
-    // The pieces overlap, since a word may begin in one and end in the next.
-    piece = peek(first, bounds, read, searched_bytes + peeked_bytes)
-    offset = words.filter_map(word => piece.find_bytes(word)).min() else continue
-    if offset < searched_bytes { return first + offset }
-  }
-
-  none
-}

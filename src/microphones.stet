@@ -5,10 +5,12 @@ import parallel
 import system
 import tasks
 import ./meeting { Meeting, Name, Track }
-import ./wav { BadWav, Wav }
+import ./wav { Wav }
+import ./wav_file { BadWav, WavFile }
 
 pub type Microphones { pub readonly meeting: Meeting, inputs: List<Input> }
-type Input { file: io.File, when_opened: io.Stat, wav: Wav }
+type Input { opened: OpenFile, wav: Wav }
+type OpenFile { file: io.File, when_opened: io.Stat }
 
 pub fn open(paths: [Path]) -> Microphones {
   require paths.size > 0
@@ -18,16 +20,16 @@ pub fn open(paths: [Path]) -> Microphones {
 
   sample_rate = inputs[0].wav.format.sample_rate
   for input in inputs {
-    format = input.wav.format
+    (path, format) = (input.opened.file.name, input.wav.format)
     if format.sample_rate != sample_rate {
       fail error.other(
-        "{input.file.name}: its sample rate is {format.sample_rate} Hz, but the first file's is {sample_rate}"
+        "{path}: its sample rate is {format.sample_rate} Hz, but the first file's is {sample_rate}"
       )
     }
 
     for channel in 0..format.channels {
       tracks.push(Track {
-        name: track_name(input.file.name, channel, format.channels),
+        name: track_name(path, channel, format.channels),
         length: input.wav.length,
       })
     }
@@ -50,29 +52,31 @@ fn open_input(path: Path) -> Input {
     fail file.error(if kind is :folder { :is_folder } else { :not_file })
   }
 
-  parsed = wav.parse(
-    when_opened.size,
-    (at, size) => read_part(file, at, size),
-  ) catch BadWav(problem) {
-    check_unchanged(file, when_opened)
-    fail error.other("{file.name}: {system.unquoted_line(problem.message)}")
+  opened = OpenFile { file, when_opened }
+  parsed = wav.parse(opened) catch BadWav(problem) {
+    opened.check_unchanged()
+    fail error.other("{opened.file.name}: {system.unquoted_line(problem.message)}")
   }
 
-  Input { file, when_opened, wav: parsed }
+  Input { opened, wav: parsed }
 }
 
 // This asks the open file and not its name, since moving another into its place does no harm.
-fn check_unchanged(file: io.File, when_opened: io.Stat) {
-  now = file.stat()
-  if now.size != when_opened.size or now.modified != when_opened.modified {
-    fail file.error(:changed)
+fn OpenFile.check_unchanged(self) {
+  now = @file.stat()
+  if now.size != @when_opened.size or now.modified != @when_opened.modified {
+    fail @file.error(:changed)
   }
 }
 
-// Ctrl-C is noticed here, since even finding a file's length can take reading all of it.
-fn read_part(file: io.File, at: Int, size: Size) -> List<u8>? {
-  if not tasks.yield_now() { fail file.error(:canceled) }
-  file.read_exact(at, size)
+OpenFile is WavFile {
+  fn size(self) -> Size { @when_opened.size }
+
+  // Ctrl-C is noticed here, since even finding a file's length can take reading all of it.
+  fn read(self, at: Int, size: Size) -> List<u8>? fails io.Error {
+    if not tasks.yield_now() { fail @file.error(:canceled) }
+    @file.read_exact(at, size)
+  }
 }
 
 fn track_name(path: Str, channel: Size, channels: Size) -> Name {
@@ -98,11 +102,11 @@ fn Input.read(self, from: Int, to: Int) -> List<List<i16>> {
   Wav { format, start, length } = @wav
   first = max(from, 0)
   count = max(min(to, length) - first, 0)
-  bytes = read_part(@file, start + min(first, length) * format.stride(), count * format.stride())
-    else fail @file.error(:changed)
+  bytes = @opened.read(start + min(first, length) * format.stride(), count * format.stride())
+    else fail @opened.file.error(:changed)
 
   // This has to come after the read, or a write between the two would go unseen.
-  check_unchanged(@file, @when_opened)
+  @opened.check_unchanged()
 
   parallel.filled_by(format.channels, channel => {
     var samples = List.filled(to - from, i16(0))

@@ -1,6 +1,7 @@
 // Reads and writes WAV files, including the RF64 form that's used beyond 4 GB.
-import ./extras { Bounds }
+import ./extras { Extras }
 import ./meeting { Length, SampleRate }
+import ./wav_file { BadWav, WavFile, begins_wav }
 
 // A size field with this value stands for "see the ds64 chunk", or for a size that's unstated.
 const unknown_size = 0xffff_ffff
@@ -16,14 +17,6 @@ pub table Encoding | bytes: Size {
   float32          | 4
 }
 
-pub table BadWav | message: Str {
-  not_wav        | "it isn't a WAV file"
-  cut_short      | "it's cut short"
-  malformed      | "its header doesn't match its samples"
-  unsupported    | "its samples aren't 16, 24 or 32-bit integers, or 32-bit floats"
-  sample_rate    | "its sample rate isn't between 1 and 384 kHz"
-}
-
 pub type Channels = u16 where it >= 1
 pub data Format { encoding: Encoding, channels: Channels, sample_rate: SampleRate }
 
@@ -33,24 +26,23 @@ pub data Wav { format: Format, start: Size, length: Length }
 // The bytes that one sample of every channel takes.
 pub fn Format.stride(self) -> Size { @encoding.bytes * @channels }
 
-// `read(at, n)` returns n bytes of the file, or none if it ends first.
-pub fn parse<E>(file_size: Size, read: fn(Int, Size) -> List<u8>? fails E) -> Wav {
-  riff = read(0, 12) else fail BadWav.not_wav
-  if not begins_file(riff) { fail BadWav.not_wav }
+pub fn parse(file: any WavFile) -> Wav {
+  riff = file.read(0, 12) else fail BadWav.not_wav
+  if not begins_wav(riff) { fail BadWav.not_wav }
 
   var at = 12, format: Format? = none, long_size: Size? = none, long_total: Size? = none
   loop {
-    chunk = read(at, 8) else fail BadWav.cut_short
+    chunk = file.read(at, 8) else fail BadWav.cut_short
     size = Int(chunk.load_le32(4))
     at += 8
     if chunk.starts_with("data") {
       known = format else fail BadWav.malformed
-      rest = Size.of(file_size - at) else fail BadWav.cut_short
+      rest = Size.of(file.size() - at) else fail BadWav.cut_short
       total = Int(riff.load_le32(4))
-      stated_end = 8 + if total == unknown_size { long_total else file_size } else { total }
-      bounds = Bounds { file_size, counted: min(stated_end, file_size) }
+      stated_end = 8 + if total == unknown_size { long_total else file.size() } else { total }
+      tail = Extras { file, counted: min(stated_end, file.size()) }
       data_size = if size == unknown_size {
-        long_size else unstated_size(known, at, bounds, read)
+        long_size else unstated_size(known, at, tail)
       } else {
         size
       }
@@ -58,7 +50,7 @@ pub fn parse<E>(file_size: Size, read: fn(Int, Size) -> List<u8>? fails E) -> Wa
       found = locate(known, at, data_size, rest)
 
       // A recorder that died, or ran past 4 GB, leaves a size that would drop the meeting unseen.
-      if rest - data_size > unknown_size or not has_every_sample(at, data_size, bounds, read) {
+      if rest - data_size > unknown_size or not has_every_sample(at, data_size, tail) {
         fail BadWav.malformed
       }
 
@@ -66,9 +58,9 @@ pub fn parse<E>(file_size: Size, read: fn(Int, Size) -> List<u8>? fails E) -> Wa
     }
 
     if chunk.starts_with("fmt ") {
-      format = parse_format(read(at, min(size, 26)) else fail BadWav.cut_short)
+      format = parse_format(file.read(at, min(size, 26)) else fail BadWav.cut_short)
     } else if chunk.starts_with("ds64") {
-      sizes = read(at, 16) else fail BadWav.cut_short
+      sizes = file.read(at, 16) else fail BadWav.cut_short
       long_total = Size.of(sizes.load_le64(0))
       long_size = Size.of(sizes.load_le64(8)) else fail BadWav.malformed
     }
@@ -77,38 +69,24 @@ pub fn parse<E>(file_size: Size, read: fn(Int, Size) -> List<u8>? fails E) -> Wa
   }
 }
 
-pub fn begins_file(bytes: [u8]) -> Bool {
-  (bytes.starts_with("RIFF") or bytes.starts_with("RF64")) and bytes.slice(8, 12) == "WAVE".bytes
-}
-
 // The size of the samples from `start`, in a file that doesn't give it.
-fn unstated_size<E>(
-  format: Format,
-  start: Size,
-  bounds: Bounds,
-  read: fn(Int, Size) -> List<u8>? fails E,
-) -> Size {
-  end = extras.end_of_samples(start, bounds, read)
+fn unstated_size<F: WavFile>(format: Format, start: Size, tail: Extras<F>) -> Size {
+  end = tail.end_of_samples(start)
   size = end - start
 
   // After an odd size, a byte of padding may come before the tags.
-  is_padded = end < bounds.file_size and size % 2 == 0 and size % format.stride() == 1
+  is_padded = end < tail.file.size() and size % 2 == 0 and size % format.stride() == 1
   if is_padded { size - 1 } else { size }
 }
 
 // Whether the data chunk that has `size` bytes from `start` holds the whole recording.
-fn has_every_sample<E>(
-  start: Size,
-  size: Size,
-  bounds: Bounds,
-  read: fn(Int, Size) -> List<u8>? fails E,
-) -> Bool {
+fn has_every_sample<F: WavFile>(start: Size, size: Size, tail: Extras<F>) -> Bool {
   // After a size of 0, zeros are a recording that begins with silence, and not padding.
-  if size == 0 and read(start, 1) is some([0]) { return false }
+  if size == 0 and tail.file.read(start, 1) is some([0]) { return false }
 
   // An odd size should have a byte of padding, but not every recorder writes one.
-  extras.skip(start + size, bounds, read) == bounds.file_size
-    or (size % 2 == 1 and extras.skip(start + size + 1, bounds, read) == bounds.file_size)
+  tail.skip(start + size) == tail.file.size()
+    or (size % 2 == 1 and tail.skip(start + size + 1) == tail.file.size())
 }
 
 fn parse_format(fields: [u8]) -> Format {

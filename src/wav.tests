@@ -1,9 +1,15 @@
 import random
 import ./sounds
 
-fn parsed(file: [u8], unseen: Size = 0) -> Wav {
-  parse(file.size + unseen, (at, size) => file.slice(at, at + size))
+// A file whose last `unseen` bytes can't be read.
+data InMemory { bytes: [u8], unseen: Size }
+
+InMemory is WavFile {
+  fn size(self) -> Size { @bytes.size + @unseen }
+  fn read(self, at: Int, size: Size) -> List<u8>? { @bytes.slice(at, at + size) }
 }
+
+fn parsed(file: [u8], unseen: Size = 0) -> Wav { parse(InMemory { bytes: file, unseen }) }
 
 fn channels_of(file: [u8]) -> List<List<i16>> {
   Wav { format, start, length } = parsed(file)
@@ -148,14 +154,22 @@ test "no damaged byte makes it panic, or changes its length" {
   expect channels.map(samples => samples.size) == [2, 2]
 }
 
-// The file goes on with zeros, up to the size that its recorder reserved.
+// A file that goes on with zeros, up to the size that its recorder reserved.
+data InReserve { bytes: [u8], reserved: Size }
+
+InReserve is WavFile {
+  fn size(self) -> Size { @reserved }
+
+  fn read(self, at: Int, size: Size) -> List<u8>? {
+    if at + size > @reserved { return none }
+    var part = copy @bytes[min(at, @bytes.size)..].first_items(size)
+    part.grow_to(size, 0)
+    part
+  }
+}
+
 fn parsed_in_reserve(file: [u8], reserved: Size) -> Wav {
-  parse(reserved, (at, size) => {
-    if at + size > reserved { return none }
-    var bytes = copy file[min(at, file.size)..].first_items(size)
-    bytes.grow_to(size, 0)
-    bytes
-  })
+  parse(InReserve { bytes: file, reserved })
 }
 
 // A file whose header was last written after `stated` bytes of its samples.
@@ -365,18 +379,25 @@ test "a second recording is refused after one of unstated size too" (between: Li
   expect parsed(first + bytes_of(between) + second + bytes_of(between)) fails :malformed
 }
 
-fn bytes_read_to_parse(file: [u8]) -> Size {
-  var total: Size = 0
-  _ = parse(file.size, (at, size) => {
-    total += size
-    file.slice(at, at + size)
-  })
+// Reading can't change a file, so this one reports its reads to a port, whose calls a test can see.
+port Meter {
+  count(size: Size)
+}
 
-  total
+data Metered { bytes: [u8] }
+
+Metered is WavFile {
+  fn size(self) -> Size { @bytes.size }
+
+  fn read(self, at: Int, size: Size) -> List<u8>? {
+    Meter.count(size)
+    @bytes.slice(at, at + size)
+  }
 }
 
 test "tags all through a file of unstated size don't have it read again and again" {
   part = to_bytes(sounds.noise(1, 100_000, 9000)) + Extra.id3v2(16).bytes()
   file = piped_file(fields(1, 1, 16), List.filled(30, part).flat_map(bytes => bytes))
-  expect bytes_read_to_parse(file) < 2 * file.size
+  _ = parse(Metered { bytes: file })
+  expect file.size <= Meter.count.calls.sum(call => call.args.size) < 2 * file.size
 }
