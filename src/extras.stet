@@ -1,5 +1,5 @@
 // Tells sound from the *extras* that may follow a WAV file's samples: chunks, tags and padding.
-import ./wav_file { BadWav, WavFile, begins_wav }
+import ./wav_file { BadWav, WavFile, chunk_head_bytes }
 
 const id3v1_bytes = 128
 const ape_mark_bytes = 32
@@ -13,7 +13,7 @@ const familiar_chunks: List<Text> = [
   "DGDA", "LGWV", "ResU", "AFAn", "AFmd", "CDif", "SMED", "SNDM", "guan", "wamd",
 ]
 
-// The size in the file's header covers its first `counted` bytes.
+// The extras of one file. The size in its header covers its first `counted` bytes.
 pub data Extras<F: WavFile> { file: read F, counted: Size }
 
 // Returns where the run of whole extras that begins at `from` ends.
@@ -33,36 +33,13 @@ pub fn Extras.skip(self, from: Size) -> Size {
   at
 }
 
-// Returns where samples of unstated size end, which is at the first tag or list that has only
-// extras after it. It fails if another recording begins before that.
-pub fn Extras.end_of_samples(self, start: Size) -> Size {
-  var from = start
-  while @file.find(["ID3", "id3 ", "TAG", "APETAGEX", "LIST", "RIFF", "RF64"], from) is some(at) {
-    next = @file.peek(at)
-    if begins_wav(next) { fail BadWav.malformed }
-    end = if begins_tags(next, @file.size() - at) { @skip(at) } else { at }
-    if end == @file.size() { return at }
-    from = max(end, at + 1)
-  }
-
-  @file.size()
-}
-
-// Any of millions of samples could spell a name, so a chunk's body has to begin rightly too.
-fn begins_tags(next: [u8], left: Size) -> Bool {
-  if tag_size(next, left) is not none { return true }
-  kind = next.slice(8, 12) else return false
-  if next.starts_with("LIST") { return is_printable(kind) }
-  next[..4].equals_no_case_ascii("id3 ") and kind.starts_with("ID3")
-}
-
 fn padding_size(next: [u8]) -> Size? {
   if next is not [0, ..] { return none }
   next.find_where(byte => byte != 0) else next.size
 }
 
 // Some programs add tags to the end of any kind of file. It has `left` bytes from `next` on.
-fn tag_size(next: [u8], left: Size) -> Size? {
+pub fn tag_size(next: [u8], left: Size) -> Size? {
   if next.starts_with("TAG") and left == id3v1_bytes { return left }
   if ape_mark(next) is some(mark) {
     return ape_mark_bytes + if mark.is_header { mark.size } else { 0 }
@@ -120,7 +97,7 @@ fn Extras.end_of_ape_items(self, start: Size) -> Size? {
 
 // The size of the chunk that `next` begins at `at`. It's none if those may well be samples.
 fn Extras.chunk_size(self, next: [u8], at: Size) -> Size? {
-  size = 8 + Int(try next.le32(4))
+  size = chunk_head_bytes + Int(try next.le32(4))
   if familiar_chunks.any(name => next.starts_with(name)) { return size }
 
   has_samples = ["data", "RIFF", "RF64"].any(name => next.starts_with(name))
@@ -131,12 +108,17 @@ fn Extras.chunk_size(self, next: [u8], at: Size) -> Size? {
   if end > @counted + 1 { return none }
 
   // A dead recorder's header may count all that it reserved, but then a false chunk ends in zeros.
-  if end < @counted - 1 {
-    around_end = @file.read(end - 8, 10) else fail BadWav.cut_short
-    if around_end.all(byte => byte == 0) { return none }
-  }
+  if end < @counted - 1 and @ends_amid_zeros(end) { return none }
 
   size
 }
 
-fn is_printable(name: [u8]) -> Bool { name.all(byte => byte is ' '..='~') }
+// A real chunk has something other than zeros near its `end`. That may be in its last eight bytes,
+// which reach back to the name of one with no body. Or it may be the first letter of the next
+// chunk's name, which is one of the two bytes after it, since a byte of padding may come between.
+fn Extras.ends_amid_zeros(self, end: Size) -> Bool {
+  around_end = @file.read(end - chunk_head_bytes, chunk_head_bytes + 2) else fail BadWav.cut_short
+  around_end.all(byte => byte == 0)
+}
+
+pub fn is_printable(name: [u8]) -> Bool { name.all(byte => byte is ' '..='~') }

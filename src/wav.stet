@@ -1,7 +1,8 @@
 // Reads and writes WAV files, including the RF64 form that's used beyond 4 GB.
 import ./extras { Extras }
 import ./meeting { Length, SampleRate }
-import ./wav_file { BadWav, WavFile, begins_wav }
+import ./wav_file { BadWav, WavFile, begins_wav, chunk_head_bytes }
+import ./wholeness
 
 // A size field with this value stands for "see the ds64 chunk", or for a size that's unstated.
 const unknown_size = 0xffff_ffff
@@ -26,67 +27,61 @@ pub data Wav { format: Format, start: Size, length: Length }
 // The bytes that one sample of every channel takes.
 pub fn Format.stride(self) -> Size { @encoding.bytes * @channels }
 
+// What a file says before its samples, which begin at `start`. Either size may be unstated.
+data Preamble { format: Format, start: Size, riff_size: Size?, data_size: Size? }
+
+// Finds the file's samples, and refuses it unless they're one whole recording.
 pub fn parse(file: any WavFile) -> Wav {
+  Preamble { format, start, riff_size, data_size } = read_preamble(file)
+  rest = Size.of(file.size() - start) else fail BadWav.cut_short
+  counted = min(chunk_head_bytes + (riff_size else file.size()), file.size())
+  extras = Extras { file, counted }
+  size = data_size else wholeness.unstated_size(start, format.stride(), extras)
+  found = locate(format, start, size, rest)
+  if not wholeness.has_every_sample(start, size, extras) { fail BadWav.malformed }
+  found
+}
+
+// Walks the chunks as far as the samples.
+fn read_preamble(file: any WavFile) -> Preamble {
   riff = file.read(0, 12) else fail BadWav.not_wav
   if not begins_wav(riff) { fail BadWav.not_wav }
 
-  var at = 12, format: Format? = none, long_size: Size? = none, long_total: Size? = none
+  var at = riff.size, format: Format? = none, long = LongSizes {}
   loop {
-    chunk = file.read(at, 8) else fail BadWav.cut_short
-    size = Int(chunk.load_le32(4))
-    at += 8
-    if chunk.starts_with("data") {
-      known = format else fail BadWav.malformed
-      rest = Size.of(file.size() - at) else fail BadWav.cut_short
-      total = Int(riff.load_le32(4))
-      stated_end = 8 + if total == unknown_size { long_total else file.size() } else { total }
-      tail = Extras { file, counted: min(stated_end, file.size()) }
-      data_size = if size == unknown_size {
-        long_size else unstated_size(known, at, tail)
-      } else {
-        size
+    head = file.read(at, chunk_head_bytes) else fail BadWav.cut_short
+    at += chunk_head_bytes
+    if head.starts_with("data") {
+      return Preamble {
+        format: format else fail BadWav.malformed,
+        start: at,
+        riff_size: stated_size(riff) else long.riff_size,
+        data_size: stated_size(head) else long.data_size,
       }
-
-      found = locate(known, at, data_size, rest)
-
-      // A recorder that died, or ran past 4 GB, leaves a size that would drop the meeting unseen.
-      if rest - data_size > unknown_size or not has_every_sample(at, data_size, tail) {
-        fail BadWav.malformed
-      }
-
-      return found
     }
 
-    if chunk.starts_with("fmt ") {
+    size = Int(head.load_le32(4))
+    if head.starts_with("fmt ") {
       format = parse_format(file.read(at, min(size, 26)) else fail BadWav.cut_short)
-    } else if chunk.starts_with("ds64") {
-      sizes = file.read(at, 16) else fail BadWav.cut_short
-      long_total = Size.of(sizes.load_le64(0))
-      long_size = Size.of(sizes.load_le64(8)) else fail BadWav.malformed
+    } else if head.starts_with("ds64") {
+      long = parse_long_sizes(file.read(at, 16) else fail BadWav.cut_short)
     }
 
     at += size.round_up(2)
   }
 }
 
-// The size of the samples from `start`, in a file that doesn't give it.
-fn unstated_size<F: WavFile>(format: Format, start: Size, tail: Extras<F>) -> Size {
-  end = tail.end_of_samples(start)
-  size = end - start
-
-  // After an odd size, a byte of padding may come before the tags.
-  is_padded = end < tail.file.size() and size % 2 == 0 and size % format.stride() == 1
-  if is_padded { size - 1 } else { size }
+fn stated_size(chunk_head: [u8]) -> Size? {
+  size = Int(chunk_head.load_le32(4))
+  if size == unknown_size { none } else { size }
 }
 
-// Whether the data chunk that has `size` bytes from `start` holds the whole recording.
-fn has_every_sample<F: WavFile>(start: Size, size: Size, tail: Extras<F>) -> Bool {
-  // After a size of 0, zeros are a recording that begins with silence, and not padding.
-  if size == 0 and tail.file.read(start, 1) is some([0]) { return false }
+// The sizes in an RF64 file's ds64 chunk.
+data LongSizes { riff_size: Size? = none, data_size: Size? = none }
 
-  // An odd size should have a byte of padding, but not every recorder writes one.
-  tail.skip(start + size) == tail.file.size()
-    or (size % 2 == 1 and tail.skip(start + size + 1) == tail.file.size())
+fn parse_long_sizes(fields: [u8]) -> LongSizes {
+  data_size = Size.of(fields.load_le64(8)) else fail BadWav.malformed
+  LongSizes { riff_size: Size.of(fields.load_le64(0)), data_size }
 }
 
 fn parse_format(fields: [u8]) -> Format {

@@ -1,5 +1,8 @@
 // The bytes of a WAV file, on a disk or in a test, and the reasons for refusing them.
 
+// A chunk begins with its name and the size of its body.
+pub const chunk_head_bytes = 8
+
 // How much is read at a time to see what comes next.
 const peeked_bytes = 4096
 
