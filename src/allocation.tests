@@ -1,7 +1,7 @@
 import random
 import cursor/low_bits
 import ./plain_allocation as plain { Microphone, Stored }
-import ./sounds { heard, mixed, speech }
+import ./helpers/signals { heard, mixed, vowel }
 
 const reach = 20
 const size = 100
@@ -10,8 +10,8 @@ const fewest = layout.fewest_bits(4, size, 1)
 
 // Seat 1 is beside the first speaker at seat 0, and seat 3 beside the second at seat 2.
 fn table_with(second_peak: F64, seed: u64 = 1) -> List<List<i16>> {
-  first = speech(seed, reach + size)
-  second = speech(seed ^ 3, reach + size, second_peak)
+  first = vowel(seed, reach + size)
+  second = vowel(seed ^ 3, reach + size, second_peak)
   [
     mixed(first, heard(second, 15, 0.05)),
     mixed(heard(first, 4, 0.5), heard(second, 18, 0.03)),
@@ -62,7 +62,7 @@ test "the leader's second bit comes before a second speaker's first" {
 }
 
 test "silence takes no spare bits" {
-  microphones = List.filled(4, sounds.silence(reach + size))
+  microphones = List.filled(4, signals.silence(reach + size))
   expect allocate(excerpts(microphones), 3, layout, fewest + 5000).spare == 5000
 }
 
@@ -82,7 +82,7 @@ test "the leader may earn more than the width that's asked for" {
 }
 
 test "even a silent leader has the width that's asked for" {
-  microphones = List.filled(4, sounds.silence(reach + size))
+  microphones = List.filled(4, signals.silence(reach + size))
   width = each(2..=16)
   allocated = allocate(excerpts(microphones), 3, layout, fewest + 5000, width)
   expect widths(allocated.frame.roles) == [0, 0, 0, width]
@@ -175,7 +175,7 @@ fn stored_as_modeled(
 }
 
 fn ending_after(length: Size, sound: [i16]) -> Microphone {
-  samples = sound[..plain.reach + length] + sounds.silence(plain.frame_size - length)
+  samples = sound[..plain.reach + length] + signals.silence(plain.frame_size - length)
   Microphone { samples, size: length }
 }
 
@@ -184,7 +184,7 @@ test "any table matches a model that measures for itself" (seed: u64) {
   seats = rng.between(1, 16)
   for _ in 0..seats {
     // Seats often hear the same speaker, and sometimes in just the same way.
-    speaker = speech(seed ^ u64(rng.below(seats)), small_window, 400.0)
+    speaker = vowel(seed ^ u64(rng.below(seats)), small_window, 400.0)
     sound = heard(speaker, 5 * rng.below(4), [1.0, 1.0, 0.5, -0.2, 0.0][rng.below(5)])
     tracks.push(ending_after([0, 1, rng.below(20), 20, 20, 20][rng.below(6)], sound))
   }
@@ -196,11 +196,11 @@ test "any table matches a model that measures for itself" (seed: u64) {
 }
 
 test "a track that has ended gets no spare bits, even if it leads" {
-  sound = speech(1, small_window, 400.0)
+  sound = vowel(1, small_window, 400.0)
   tracks = [
     ending_after(0, sound),
     ending_after(0, sound),
-    ending_after(7, sounds.noise(1, small_window, 400)),
+    ending_after(7, signals.noise(1, small_window, 400)),
   ]
   expect stored_as_modeled(tracks, 0, 44 + 2 * 7)
     is [:direct(1), :copied(Echo { source: 0, gain: 0, .. }), :direct(2)]
@@ -208,7 +208,7 @@ test "a track that has ended gets no spare bits, even if it leads" {
 
 test "the eighth direct track is copied, but the ninth isn't" {
   // Each of nine seats has a click to itself, and no delay moves a louder one onto a quieter one.
-  var clicks = List.filled(9, sounds.silence(small_window))
+  var clicks = List.filled(9, signals.silence(small_window))
   for i in 0..9 { clicks[i][small_window - 1 - i] = i16(900 - 50 * i) }
   tracks = (clicks + [heard(clicks[7], 0, 0.25), heard(clicks[8], 0, 0.25)]).map(
     sound => ending_after(20, sound)

@@ -1,4 +1,4 @@
-import ./recordings { next_of }
+import ./helpers/in_memory { next_of }
 
 fn pair() -> Meeting {
   Meeting {

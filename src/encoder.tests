@@ -1,6 +1,6 @@
 import ./echo { Echo }
-import ./recordings { blocks_of, decoded, encoded, lowest_rate }
-import ./sounds { heard, mixed, silence, speech, squared_error }
+import ./helpers/in_memory { blocks_of, decoded, encoded, lowest_rate }
+import ./helpers/signals { heard, mixed, silence, squared_error, vowel }
 
 type Tracks = List<List<i16>> where 1 <= it.size <= 5
 
@@ -52,7 +52,7 @@ test "silence comes back silent, however wide its leader is" {
 }
 
 test "sound that could use more bits gets nearly all of the rate, and no more" {
-  tracks = [sounds.noise(1, 8000, 9000), sounds.noise(2, 8000, 5000), sounds.speech(3, 8000)]
+  tracks = [signals.noise(1, 8000, 9000), signals.noise(2, 8000, 5000), signals.vowel(3, 8000)]
   rate = each(lowest_rate(tracks, 8000), 21, 64, 200)
 
   // Each frame's share is rounded down to a byte, and each block may end with less than one step.
@@ -61,21 +61,21 @@ test "sound that could use more bits gets nearly all of the rate, and no more" {
 }
 
 test "silence takes no more at a high rate than at the lowest" {
-  tracks = [sounds.silence(4000), sounds.silence(4000)]
+  tracks = [signals.silence(4000), signals.silence(4000)]
   expect encoded(tracks, 8000, 1000) == encoded(tracks, 8000, lowest_rate(tracks, 8000))
 }
 
 test "the size of a batch doesn't change the file" {
-  voice = sounds.speech(1, 4700)
-  tracks = [voice, sounds.heard(voice, 15, 0.5), sounds.speech(2, 4100)]
+  voice = signals.vowel(1, 4700)
+  tracks = [voice, signals.heard(voice, 15, 0.5), signals.vowel(2, 4100)]
   by_speech = each(false, true)
   expect encoded(tracks, 1000, 16, batch_samples: 1, speech: by_speech)
     == encoded(tracks, 1000, 16, speech: by_speech)
 }
 
 test "a pause is coded like any other frame, even if its leader is empty" {
-  hum = sounds.noise(1, 1210, 300)
-  tracks = [each(hum, []), heard(hum, 3, 0.5), sounds.noise(2, 900, 100)]
+  hum = signals.noise(1, 1210, 300)
+  tracks = [each(hum, []), heard(hum, 3, 0.5), signals.noise(2, 900, 100)]
   file = encoded(tracks, 1000, 1000, speech: true)
   expect blocks_of(file).1
     .all(block => block.frames.all(frame => frame.is_pause and frame.leader == 0))
@@ -84,8 +84,8 @@ test "a pause is coded like any other frame, even if its leader is empty" {
 
 // Two people at 2 kHz, who overlap in the middle, and a listener who leaves early.
 fn dry_room(seed: u64) -> List<List<i16>> {
-  first = speech(seed, 800, 4000.0) + silence(400)
-  second = silence(500) + speech(seed ^ 3, 700, 4000.0)
+  first = vowel(seed, 800, 4000.0) + silence(400)
+  second = silence(500) + vowel(seed ^ 3, 700, 4000.0)
   [
     mixed(first, heard(second, 31, 0.1)),
     mixed(heard(first, 6, 0.7), heard(second, 25, 0.03)),
@@ -145,8 +145,8 @@ test "a played copy's error is its figure, apart from its source's noise" (seed:
 
 test "a copy of a source that came back exactly has just the error of its figure" {
   // The hiss is too faint to be worth more bits than the voice is, until that's exact.
-  voice = speech(1, 1200, 300.0)
-  tracks = [voice, mixed(heard(voice, 31, 0.3), sounds.noise(2, 1200, 1)), heard(voice, 7, 0.6)]
+  voice = vowel(1, 1200, 300.0)
+  tracks = [voice, mixed(heard(voice, 31, 0.3), signals.noise(2, 1200, 1)), heard(voice, 7, 0.6)]
   exact = measure_copies(tracks, 44).filter(measured => measured.source_error == 0)
   expect exact.any(measured => measured.figure > 0)
   expect exact.all(measured => measured.error == measured.figure)
@@ -157,7 +157,7 @@ fn leaders_of(tracks: [List<i16>]) -> List<Size> {
 }
 
 test "a silent microphone with an offset doesn't take the lead by ending inside a frame" {
-  tracks = [sounds.noise(1, 210, 300), List.filled(each(50, 210), i16(1000))]
+  tracks = [signals.noise(1, 210, 300), List.filled(each(50, 210), i16(1000))]
   expect leaders_of(tracks) == List.filled(11, 0)
 }
 
@@ -174,7 +174,7 @@ test "a rumble on any seats leaves the pauses, and each speaker's time" (
   sample_rate = [8000, 16_000, 44_100, 48_000, 96_000][Int(seed % 5)]
 
   // The first and last seats speak for 15 frames each, only twice as loudly as the rumble.
-  turn = speech(seed, 2400, F64(2 * peak))
+  turn = vowel(seed, 2400, F64(2 * peak))
   tracks = List.filled_by(3, seat => {
     voices = silence(4800)
       + heard(turn, 0, [1.0, 0.1, 0.05][seat])
@@ -183,18 +183,18 @@ test "a rumble on any seats leaves the pauses, and each speaker's time" (
       + silence(1600)
     size = 2 * sample_rate
     own = seed ^ u64(seat)
-    rumble = sounds.rumble(
+    rumble = signals.rumble(
       own,
       size,
       F64(hertz) / F64(sample_rate),
       if rumbles[seat] { F64(peak) } else { 0.0 },
     )
-    room = mixed(rumble, sounds.noise(~own, size, if hiss { 1 } else { 0 }))
+    room = mixed(rumble, signals.noise(~own, size, if hiss { 1 } else { 0 }))
     mixed(List.filled_by(size, i => voices[i * 8000 / sample_rate]), room)
   })
 
   leads = speech_leads(
-    recordings.meeting_of(tracks, sample_rate),
+    in_memory.meeting_of(tracks, sample_rate),
     Trims(),
     100,
     (from, to) => tracks.map(track => window(track, from, to - from)),

@@ -1,6 +1,6 @@
 import random
 import ./meeting { Meeting, SampleRate, Track }
-import ./sounds
+import ./helpers/signals
 
 // Fits the frame that follows the first `reach` samples.
 fn fit_of(target: [i16], source: [i16], reach: FrameSize) -> Fit {
@@ -9,15 +9,15 @@ fn fit_of(target: [i16], source: [i16], reach: FrameSize) -> Fit {
 }
 
 fn error_of(copied: Echo, target: [i16], source: [i16], reach: Size) -> Int {
-  var out = sounds.silence(target.size - reach)
+  var out = signals.silence(target.size - reach)
   copied.play(source, reach, edit out)
-  sounds.squared_error(target[reach..], out)
+  signals.squared_error(target[reach..], out)
 }
 
 test "it finds every delay that's in reach" {
-  source = sounds.speech(1, 128 + 160)
+  source = signals.vowel(1, 128 + 160)
   for delay in 0..128 {
-    found = fit_of(sounds.heard(source, delay, 0.25), source, 128)
+    found = fit_of(signals.heard(source, delay, 0.25), source, 128)
     expect found.echo == Echo { source: 0, delay, gain: 64 }
     expect found.unexplained <= 160
   }
@@ -25,24 +25,24 @@ test "it finds every delay that's in reach" {
 
 test "it finds the exact delay at 32, 44.1, 48 and 96 kHz, where it starts roughly" {
   (reach, size) = each((512, 640), (705, 882), (768, 960), (1536, 1920))
-  source = each(sounds.speech(2, reach + size), sounds.noise(2, reach + size, 9000))
+  source = each(signals.vowel(2, reach + size), signals.noise(2, reach + size, 9000))
   for delay in [0, 1, 2, 3, 100, 101, reach - 2, reach - 1] {
-    found = fit_of(sounds.heard(source, delay, -0.5), source, reach)
+    found = fit_of(signals.heard(source, delay, -0.5), source, reach)
     expect found.echo == Echo { source: 0, delay, gain: -128 }
   }
 }
 
 test "at 48 kHz, it finds the delay of a sound near 3 kHz" {
-  source = sounds.ringing(1, 768 + 960, 3.0 / 48.0, 0.97)
-  expect fit_of(sounds.heard(source, 121, 0.5), source, 768).echo
+  source = signals.ringing(1, 768 + 960, 3.0 / 48.0, 0.97)
+  expect fit_of(signals.heard(source, 121, 0.5), source, 768).echo
     == Echo { source: 0, delay: 121, gain: 128 }
 }
 
 test "it finds the delay of a click, whichever sample that falls on" {
-  var source = sounds.silence(768 + 960)
+  var source = signals.silence(768 + 960)
   source[768 + each(0..3)] = 9000
   delay = each(120..123)
-  expect fit_of(sounds.heard(source, delay, 0.5), source, 768).echo
+  expect fit_of(signals.heard(source, delay, 0.5), source, 768).echo
     == Echo { source: 0, delay, gain: 128 }
 }
 
@@ -52,15 +52,15 @@ fn plain_fit(target: [i16], delayed: [i16]) -> (F64, F64) {
   gain = if shared == 0 {
     0.0
   } else {
-    (F64(shared) / F64(sounds.energy(delayed))).clamp(-1.0, 1.0)
+    (F64(shared) / F64(signals.energy(delayed))).clamp(-1.0, 1.0)
   }
 
   (gain, List.filled_by(target.size, i => (F64(target[i]) - gain * F64(delayed[i])).powi(2)).sum())
 }
 
 test "with a second speaker, it finds what a plain search does" {
-  source = sounds.speech(3, 70 + 40)
-  target = sounds.mixed(sounds.heard(source, 66, 0.4), sounds.speech(each(4, 5, 6), 110, 3000.0))
+  source = signals.vowel(3, 70 + 40)
+  target = signals.mixed(signals.heard(source, 66, 0.4), signals.vowel(each(4, 5, 6), 110, 3000.0))
   fits = List.filled_by(70, delay => plain_fit(target[70..], source[70 - delay..][..40]))
   found = fit_of(target, source, 70)
   expect found.echo.delay == fits.find_min_by(((_, error)) => error)
@@ -77,28 +77,28 @@ test "at any sample rate and pitch, the delay that's found is as good as the tru
   (reach, full) = (table.reach(), table.frame_size())
   var rng = random.new(seed)
   size = each(full, rng.between(1, full), rng.between(1, 20))
-  source = sounds.ringing(seed, reach + full, 0.5 * rng.float().powi(2), 1.0 - rng.float().powi(3))
+  source = signals.ringing(seed, reach + full, 0.5 * rng.float().powi(2), 1.0 - rng.float().powi(3))
   delay = rng.below(reach)
-  target = sounds.heard(source[..reach + size], delay, 1.8 * rng.float() - 0.9)
-  padded = target + sounds.silence(full - size)
+  target = signals.heard(source[..reach + size], delay, 1.8 * rng.float() - 0.9)
+  padded = target + signals.silence(full - size)
   found = Excerpt(padded, reach, size).fit(Excerpt(source, reach, full), 0).echo.delay
 
   // The search can't tell delays apart by less than the rounding of the samples, or of its sums.
   errors = [found, delay].map(at => plain_fit(target[reach..], source[reach - at..][..size]).1)
-  expect errors[0] <= errors[1] + F64(size) + 1e-4 * F64(sounds.energy(target[reach..]))
+  expect errors[0] <= errors[1] + F64(size) + 1e-4 * F64(signals.energy(target[reach..]))
 }
 
 test "silence explains nothing, and a copy is never turned up" {
-  sound = sounds.speech(7, 100)
-  expect fit_of(sound, sounds.silence(100), 20)
-    == Fit { echo: Echo { source: 0, delay: 0, gain: 0 }, unexplained: sounds.energy(sound[20..]) }
-  expect fit_of(sounds.silence(100), sound, 20).unexplained == 0
-  expect fit_of(sounds.heard(sound, 5, 3.0), sound, 20).echo.gain == 255
+  sound = signals.vowel(7, 100)
+  expect fit_of(sound, signals.silence(100), 20)
+    == Fit { echo: Echo { source: 0, delay: 0, gain: 0 }, unexplained: signals.energy(sound[20..]) }
+  expect fit_of(signals.silence(100), sound, 20).unexplained == 0
+  expect fit_of(signals.heard(sound, 5, 3.0), sound, 20).echo.gain == 255
 }
 
 test "a track that ends inside the frame is fitted on the samples that it has" {
-  source = sounds.speech(8, 128 + 160)
-  target = sounds.heard(source[..128 + 30], 9, 0.5) + sounds.silence(130)
+  source = signals.vowel(8, 128 + 160)
+  target = signals.heard(source[..128 + 30], 9, 0.5) + signals.silence(130)
   found = Excerpt(target, 128, 30).fit(Excerpt(source, 128, 160), 3)
   expect found.echo == Echo { source: 3, delay: 9, gain: 128 }
 }

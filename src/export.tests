@@ -1,11 +1,11 @@
 import system { FakeDisk }
-import ./recordings
-import ./sounds
+import ./helpers/in_memory
+import ./helpers/signals
 
 with Fs, Disk, FileInfo, FileControl = FakeDisk.new()
 
 fn store_meeting(tracks: Size) {
-  io.save("m", recordings.encoded(List.filled(tracks, sounds.speech(1, 30)), 1000, 1000))
+  io.save("m", in_memory.encoded(List.filled(tracks, signals.vowel(1, 30)), 1000, 1000))
 }
 
 fn syncs_so_far() -> Int { Disk.sync.calls.size + Disk.sync_yielding.calls.size }

@@ -1,11 +1,11 @@
-import ./sounds
+import ./helpers/signals
 
 fn floats(sound: [i16]) -> List<F32> { sound.map(sample => F32(sample)) }
 
 fn coded(sound: [i16], width: Width) -> Voice { Ladder(floats(sound)).code(floats(sound), width) }
 
 fn round_trip(sound: [i16], width: Width) -> List<i16> {
-  var out = sounds.silence(sound.size - lead_in)
+  var out = signals.silence(sound.size - lead_in)
   coded(sound, width).play(edit out)
   out
 }
@@ -33,27 +33,27 @@ fn plain_codes(sound: [i16], tuning: Tuning) -> List<i16> {
 }
 
 test "the lanes choose the codes that a plain version does" {
-  sound = sounds.speech(each(1, 2, 3), 162)
+  sound = signals.vowel(each(1, 2, 3), 162)
   fast = coded(sound, each(1..=8))
   expect fast.codes == plain_codes(sound, fast.tuning)
 }
 
 test "each bit of width is worth about 6 dB" {
-  sound = sounds.speech(each(1, 2, 3), 162)
+  sound = signals.vowel(each(1, 2, 3), 162)
   width = each(1..=10)
-  expect sounds.snr(sound[lead_in..], round_trip(sound, width)) > 2.0 + 6.0 * F64(width)
+  expect signals.snr(sound[lead_in..], round_trip(sound, width)) > 2.0 + 6.0 * F64(width)
 }
 
 test "the widest codes give speech back exactly, and the narrowest give silence" {
-  sound = sounds.speech(4, 162)
+  sound = signals.vowel(4, 162)
   expect round_trip(sound, 16) == sound[lead_in..]
-  expect round_trip(sounds.silence(162), 1) == sounds.silence(160)
+  expect round_trip(signals.silence(162), 1) == signals.silence(160)
 }
 
 test "full-scale sound doesn't overflow" {
   square = List.filled_by(7682, i => if i / 7 % 2 == 0 { i16(32767) } else { -32768 })
-  sound = each(square, sounds.noise(1, 7682, 32767), List.filled(7682, i16(-32768)))
-  expect sounds.snr(sound[lead_in..], round_trip(sound, 12)) > 50.0
+  sound = each(square, signals.noise(1, 7682, 32767), List.filled(7682, i16(-32768)))
+  expect signals.snr(sound[lead_in..], round_trip(sound, 12)) > 50.0
 }
 
 test "a voice is as good as its ladder said, and its codes fit" (
@@ -65,6 +65,6 @@ test "a voice is as good as its ladder said, and its codes fit" (
   promised = Ladder(floats(sound)).unexplained_at(width)
 
   // The ladder adds up its errors in F32.
-  expect sounds.squared_error(rest, round_trip(sound, width)) <= promised + promised / 10_000
+  expect signals.squared_error(rest, round_trip(sound, width)) <= promised + promised / 10_000
   expect coded(sound, width).codes.all(code => -(1 << width) <= 2 * Int(code) < 1 << width)
 }

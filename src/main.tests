@@ -6,8 +6,8 @@ import server/scenarios {
   run_command, start_command, write_file,
 }
 import ./container
-import ./recordings
-import ./sounds { heard, mixed, silence, speech }
+import ./helpers/in_memory
+import ./helpers/signals { heard, mixed, silence, vowel }
 import ./wav
 
 fn wav_of(samples: [i16], sample_rate: Int = 1000) -> List<u8> {
@@ -16,8 +16,8 @@ fn wav_of(samples: [i16], sample_rate: Int = 1000) -> List<u8> {
 
 // Anna speaks for 0.3 seconds, and then Bo does. Her recorder stops a little early.
 fn conversation() -> List<List<i16>> {
-  anna = speech(1, 300) + silence(310)
-  bo = silence(300) + speech(2, 310)
+  anna = vowel(1, 300) + silence(310)
+  bo = silence(300) + vowel(2, 310)
   [mixed(anna, heard(bo, 5, 0.125))[..555], mixed(heard(anna, 5, 0.125), bo)]
 }
 
@@ -38,9 +38,9 @@ test "encode writes a file that fits the rate" with scenarios {
     expect run_command("encode anna.wav bo.wav -r 12 -o m") == CommandResult {}
     file = read_file_bytes("m") else panic("it was written")
     expect 8 * file.size <= 12 * 610
-    expect recordings.blocks_of(file).0.tracks.map(track => "{track.name} {track.length}")
+    expect in_memory.blocks_of(file).0.tracks.map(track => "{track.name} {track.length}")
       == ["anna 555", "bo 610"]
-    for i, track in recordings.decoded(file) { expect sounds.snr(conversation()[i], track) > 25.0 }
+    for i, track in in_memory.decoded(file) { expect signals.snr(conversation()[i], track) > 25.0 }
   })
 }
 
@@ -149,7 +149,7 @@ test "decode exports each track and the timeline" with scenarios {
     expect read_file("out/timeline.csv")
       == "start,end,track,name\n0.000,0.300,1,anna\n0.300,0.610,2,bo\n"
 
-    tracks = recordings.decoded(read_file_bytes("m") else panic("it was written"))
+    tracks = in_memory.decoded(read_file_bytes("m") else panic("it was written"))
     expect read_file_bytes("out/1-anna.wav") == wav_of(tracks[0])
     expect read_file_bytes("out/2-bo.wav") == wav_of(tracks[1])
   })
@@ -173,7 +173,7 @@ test "decode exports nothing from a damaged file" with scenarios {
 test "decode exports nothing from a forged frame, even if its checksum is right" with scenarios {
   with_recordings(() => {
     var chain = container.Chain()
-    header = chain.wrap_header(recordings.meeting_of(conversation(), 1000))
+    header = chain.wrap_header(in_memory.meeting_of(conversation(), 1000))
     write_file("forged", header + chain.wrap([0, 0, 0, 0]))  // Both tracks are copies.
     expect run_command("decode forged -o out")
       == refusal(`"forged": it's damaged: a frame's leader isn't coded directly`)
@@ -282,7 +282,7 @@ fn with_trial(scene: fn()) {
   scenarios.run(main, autostart: false, () => {
     for track, name in ["anna", "bo", "cy"] {
       heights = script.flat_map(((frames, row)) => List.filled(frames, row[track]))
-      write_file("{name}.wav", wav_of(sounds.buzz(heights, 21), 1050))
+      write_file("{name}.wav", wav_of(signals.buzz(heights, 21), 1050))
     }
 
     scene()
@@ -390,7 +390,7 @@ test "a trim doesn't change how loud a track is exported" with scenarios {
   with_recordings(() => {
     expect run_command("encode anna.wav bo.wav -r 999 --speech --trim 1=40,2=-40 -o m")
       == CommandResult {}
-    expect recordings.decoded(read_file_bytes("m") else panic("it was written")) == conversation()
+    expect in_memory.decoded(read_file_bytes("m") else panic("it was written")) == conversation()
   })
 }
 
@@ -553,8 +553,8 @@ fn expect_mismatch(name: Str, file: [u8]) {
 
 test "a dead recorder's file is refused, though its next samples look like a chunk" with scenarios {
   with_recordings(() => {
-    unstated = [0x3030, 0x2030, 368, 0] + speech(2, 140) + silence(124)
-    expect_mismatch("died.wav", wav_of(speech(1, 42), 1050) + wav.to_bytes(unstated))
+    unstated = [0x3030, 0x2030, 368, 0] + vowel(2, 140) + silence(124)
+    expect_mismatch("died.wav", wav_of(vowel(1, 42), 1050) + wav.to_bytes(unstated))
   })
 }
 
@@ -563,15 +563,15 @@ const hello_tag: List<u8> =
 
 test "a recording or bare samples after a tag are refused" with scenarios {
   with_recordings(() => {
-    tagged = wav_of(speech(1, 147), 1050) + hello_tag
-    expect_mismatch("joined.wav", tagged + wav_of(speech(2, 147), 1050))
-    expect_mismatch("bare.wav", tagged + wav.to_bytes(speech(1, 147)))
+    tagged = wav_of(vowel(1, 147), 1050) + hello_tag
+    expect_mismatch("joined.wav", tagged + wav_of(vowel(2, 147), 1050))
+    expect_mismatch("bare.wav", tagged + wav.to_bytes(vowel(1, 147)))
   })
 }
 
 test "whole recordings with tags, chunks and padding encode as they do without" with scenarios {
   with_recordings(() => {
-    (first, second) = (wav_of(speech(1, 147), 1050), wav_of(heard(speech(1, 147), 0, 0.4), 1050))
+    (first, second) = (wav_of(vowel(1, 147), 1050), wav_of(heard(vowel(1, 147), 0, 0.4), 1050))
     write_file("tagged.wav", first)
     write_file("listed.wav", second)
     expect run_command("encode tagged.wav listed.wav --rate 100 --out plain") == CommandResult {}
@@ -615,7 +615,7 @@ test "whenever an input is overwritten, encode saves one recording whole or noth
     with scenarios {
   with_recordings(() => {
     command = "encode {each("bo.wav anna.wav --speech", "anna.wav bo.wav")} -r 12 -o m"
-    other = wav_of(speech(3, each(555, 600)))
+    other = wav_of(vowel(3, each(555, 600)))
     whole = [success_with(wav_of(conversation()[0]), command), success_with(other, command)]
     var operation: Size = 1
     while disturbed_at(operation, command, () => write_file("anna.wav", other)) is some(outcome) {
@@ -631,10 +631,10 @@ test "whenever an input is overwritten, encode saves one recording whole or noth
 
 test "a rumble isn't talk, though a voice that's no louder is" with scenarios {
   with_recordings(() => {
-    voice = silence(4100) + speech(1, 3280, 50.0) + silence(4920)
-    rumble = sounds.rumble(2, voice.size, 0.003, 60.0)
-    write_file("anna.wav", wav_of(mixed(voice, sounds.noise(3, voice.size, 1)), 8200))
-    write_file("dee.wav", wav_of(mixed(rumble, sounds.noise(4, voice.size, 1)), 8200))
+    voice = silence(4100) + vowel(1, 3280, 50.0) + silence(4920)
+    rumble = signals.rumble(2, voice.size, 0.003, 60.0)
+    write_file("anna.wav", wav_of(mixed(voice, signals.noise(3, voice.size, 1)), 8200))
+    write_file("dee.wav", wav_of(mixed(rumble, signals.noise(4, voice.size, 1)), 8200))
     expect run_command("encode anna.wav dee.wav --rate 48 --speech --out m") == CommandResult {}
     expect run_command("talk m")
       == talk_time(["1,anna,0.400,100,1,0.400", "2,dee,0.000,0,0,0.000", "0,,1.100,,,"])

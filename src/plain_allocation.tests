@@ -4,7 +4,7 @@
 import ./echo { Echo }
 import ./excerpt { Excerpt }
 import ./ladder { Ladder }
-import ./sounds { energy, silence, squared_error }
+import ./helpers/signals { energy, silence, squared_error }
 import ./voice { Tuning, Voice, Width }
 
 pub const reach = 16

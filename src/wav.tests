@@ -1,5 +1,5 @@
 import random
-import ./sounds
+import ./helpers/signals
 
 // A file whose last `unseen` bytes can't be read.
 data InMemory { bytes: [u8], unseen: Size }
@@ -98,7 +98,7 @@ test "an RF64 file whose recorder left its size at 0 is refused" {
 
 test "whatever sizes its header gives, a file is read whole or refused" (seed: u64, length: u8) {
   // It ends with sound, since silence after the stated end can't be told from padding.
-  sound = each(sounds.speech(seed, length), sounds.noise(seed, length, 2), sounds.silence(length))
+  sound = each(signals.vowel(seed, length), signals.noise(seed, length, 2), signals.silence(length))
   samples = sound + [1000]
   is_long = each(false, true)
   has_true_total = each(false, true)
@@ -304,7 +304,7 @@ test "sound after any tags, chunks and padding is refused" (
   seed: u64,
   size: u8,
 ) {
-  samples = to_bytes(sounds.speech(seed, size) + [1000])
+  samples = to_bytes(signals.vowel(seed, size) + [1000])
   more = each(samples, header(8000, size + Int(1)) + samples, chunk("data", samples))
   last: List<u8> = each([], Extra.id3v2(16).bytes(), Extra.ape(5).bytes())
   expect parsed(
@@ -368,7 +368,7 @@ test "samples of unstated size that only look like tags are sound" (inside: List
 test "a large tag is found wherever it begins" {
   tag = each(Extra.id3v2(20_000), Extra.ape(20_000), Extra.list(20_000)).bytes()
   for length in 32_760..32_770 {
-    file = piped_file(fields(1, 1, 16), to_bytes(sounds.noise(1, length, 32_767)))
+    file = piped_file(fields(1, 1, 16), to_bytes(signals.noise(1, length, 32_767)))
     expect parsed(file + tag + tag + tag + tag).length == length
   }
 }
@@ -396,7 +396,7 @@ Metered is WavFile {
 }
 
 test "tags all through a file of unstated size don't have it read again and again" {
-  part = to_bytes(sounds.noise(1, 100_000, 9000)) + Extra.id3v2(16).bytes()
+  part = to_bytes(signals.noise(1, 100_000, 9000)) + Extra.id3v2(16).bytes()
   file = piped_file(fields(1, 1, 16), List.filled(30, part).flat_map(bytes => bytes))
   _ = parse(Metered { bytes: file })
   expect file.size <= Meter.count.calls.sum(call => call.args.size) < 2 * file.size

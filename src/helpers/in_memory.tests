@@ -1,12 +1,12 @@
 // Runs the encoder and the decoder on tracks in memory, for the other tests.
-import ./block { Block }
-import ./budget { Rate }
-import ./decoder
-import ./encoder
-import ./meeting { Meeting, SampleRate, Track }
-import ./player { Player }
-import ./trim { Trims }
-import ./voice { Width }
+import ../block { Block }
+import ../budget { Rate }
+import ../decoder
+import ../encoder
+import ../meeting { Meeting, SampleRate, Track }
+import ../player { Player }
+import ../trim { Trims }
+import ../voice { Width }
 
 pub fn meeting_of(tracks: [List<i16>], sample_rate: SampleRate, speech: Bool = false) -> Meeting {
   Meeting {

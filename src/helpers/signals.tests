@@ -1,9 +1,9 @@
-// Made-up sound for the other tests, and ways to measure it.
+// Made-up signals for the tests, and ways to measure them.
 import math { tau }
 import random
 
 // Like a vowel at 8 kHz: uneven pulses and some breath, through one resonance.
-pub fn speech(seed: u64, size: Size, peak: F64 = 8000.0) -> List<i16> {
+pub fn vowel(seed: u64, size: Size, peak: F64 = 8000.0) -> List<i16> {
   var rng = random.new(seed), last = 0.0, before_last = 0.0, next_pulse = 0
   ring = 1.9 * (tau * (0.04 + 0.05 * rng.float())).cos()
   var wave = List<F64>()
