@@ -8,11 +8,9 @@ import server/scenarios {
 import ./container
 import ./helpers/in_memory
 import ./helpers/signals { heard, mixed, silence, vowel }
+import ./helpers/tags { hello_list, hello_tag }
+import ./helpers/wavs { mono_file }
 import ./wav
-
-fn wav_of(samples: [i16], sample_rate: Int = 1000) -> List<u8> {
-  wav.header(sample_rate, samples.size) + wav.to_bytes(samples)
-}
 
 // Anna speaks for 0.3 seconds, and then Bo does. Her recorder stops a little early.
 fn conversation() -> List<List<i16>> {
@@ -23,8 +21,8 @@ fn conversation() -> List<List<i16>> {
 
 fn with_recordings(scene: fn()) {
   scenarios.run(main, autostart: false, () => {
-    write_file("anna.wav", wav_of(conversation()[0]))
-    write_file("bo.wav", wav_of(conversation()[1]))
+    write_file("anna.wav", mono_file(conversation()[0], 1000))
+    write_file("bo.wav", mono_file(conversation()[1], 1000))
     scene()
   })
 }
@@ -46,8 +44,8 @@ test "encode writes a file that fits the rate" with scenarios {
 
 test "encode says what's wrong, and writes nothing" with scenarios {
   with_recordings(() => {
-    write_file("fast.wav", wav_of([1], 8000))
-    write_file("empty.wav", wav_of([]))
+    write_file("fast.wav", mono_file([1], 8000))
+    write_file("empty.wav", mono_file([], 1000))
     write_file("notes.txt", "the minutes of the meeting")
     expect run_command("encode x.wav -r 12 -o m") == refusal(`"x.wav": no such file or folder`)
     expect run_command("encode notes.txt -r 12 -o m") == refusal(`"notes.txt": it isn't a WAV file`)
@@ -71,7 +69,7 @@ test "encode replaces its own kind of file, but never a recording" with scenario
 
     expect run_command("encode {each("anna.wav", "bo.wav")} -r 12 -o bo.wav")
       == refusal(`"bo.wav": it exists, and isn't a huddle file, so it was left alone`)
-    expect read_file_bytes("bo.wav") == wav_of(conversation()[1])
+    expect read_file_bytes("bo.wav") == mono_file(conversation()[1], 1000)
   })
 }
 
@@ -88,7 +86,7 @@ test "encode replaces an empty file, but no other file that's too short to be it
 // Another program saves a recording as encode's output, just before encode's file operation with
 // this number. It returns whether the recording is kept, or none if encode had finished by then.
 fn keeps_recording_saved_at(operation: Size) -> Bool? {
-  (path, recording) = ("m-{operation}", wav_of([1, 2, 3]))
+  (path, recording) = ("m-{operation}", mono_file([1, 2, 3], 1000))
   (_, saved) = sim.pause_at_file_operation(
     operation,
     1m,
@@ -150,8 +148,8 @@ test "decode exports each track and the timeline" with scenarios {
       == "start,end,track,name\n0.000,0.300,1,anna\n0.300,0.610,2,bo\n"
 
     tracks = in_memory.decoded(read_file_bytes("m") else panic("it was written"))
-    expect read_file_bytes("out/1-anna.wav") == wav_of(tracks[0])
-    expect read_file_bytes("out/2-bo.wav") == wav_of(tracks[1])
+    expect read_file_bytes("out/1-anna.wav") == mono_file(tracks[0], 1000)
+    expect read_file_bytes("out/2-bo.wav") == mono_file(tracks[1], 1000)
   })
 }
 
@@ -184,7 +182,7 @@ test "decode exports nothing from a forged frame, even if its checksum is right"
 test "decode replaces nothing" with scenarios {
   with_recordings(() => {
     encode_conversation()
-    original = wav_of(conversation()[each(0, 1)])
+    original = mono_file(conversation()[each(0, 1)], 1000)
     write_file("out/2-bo.wav", original)
     expect run_command("decode m -o out") == refusal(`"out/2-bo.wav": it already exists`)
     expect exported() == ["2-bo.wav"] and read_file_bytes("out/2-bo.wav") == original
@@ -208,7 +206,7 @@ test "no run costs a recording, wherever it's kept and however the run ends" wit
     write_file("cut", (read_file_bytes("m") else panic("it was written"))[..100])
     folder = each("out", "out/huddle-unfinished", "out/huddle-unfinished/monday")
     path = "{folder}/{each("mine.wav", "1-anna.wav", "timeline.csv", "huddle-unfinished")}"
-    recording = wav_of([1, 2, 3])
+    recording = mono_file([1, 2, 3], 1000)
     write_file(path, recording)
     for command in ["decode cut -o out", "decode m -o out", "encode bo.wav -r 12 -o {path}"] {
       _ = run_command(command)
@@ -282,7 +280,7 @@ fn with_trial(scene: fn()) {
   scenarios.run(main, autostart: false, () => {
     for track, name in ["anna", "bo", "cy"] {
       heights = script.flat_map(((frames, row)) => List.filled(frames, row[track]))
-      write_file("{name}.wav", wav_of(signals.buzz(heights, 21), 1050))
+      write_file("{name}.wav", mono_file(signals.buzz(heights, 21), 1050))
     }
 
     scene()
@@ -438,8 +436,8 @@ fn with_sale(scene: fn()) {
   ]
 
   scenarios.run(main, autostart: false, () => {
-    write_file("seller.wav", wav_of(silence(21) + seller + silence(21), 1050))
-    write_file("customer.wav", wav_of(silence(21) + customer + silence(21), 1050))
+    write_file("seller.wav", mono_file(silence(21) + seller + silence(21), 1050))
+    write_file("customer.wav", mono_file(silence(21) + customer + silence(21), 1050))
     scene()
   })
 }
@@ -554,32 +552,29 @@ fn expect_mismatch(name: Str, file: [u8]) {
 test "a dead recorder's file is refused, though its next samples look like a chunk" with scenarios {
   with_recordings(() => {
     unstated = [0x3030, 0x2030, 368, 0] + vowel(2, 140) + silence(124)
-    expect_mismatch("died.wav", wav_of(vowel(1, 42), 1050) + wav.to_bytes(unstated))
+    expect_mismatch("died.wav", mono_file(vowel(1, 42), 1050) + wav.to_bytes(unstated))
   })
 }
 
-const hello_tag: List<u8> =
-  concat(["ID3", [3, 0, 0, 0, 0, 0, 16], "TIT2", [0, 0, 0, 6, 0, 0, 0], "hello"])
-
 test "a recording or bare samples after a tag are refused" with scenarios {
   with_recordings(() => {
-    tagged = wav_of(vowel(1, 147), 1050) + hello_tag
-    expect_mismatch("joined.wav", tagged + wav_of(vowel(2, 147), 1050))
+    tagged = mono_file(vowel(1, 147), 1050) + hello_tag
+    expect_mismatch("joined.wav", tagged + mono_file(vowel(2, 147), 1050))
     expect_mismatch("bare.wav", tagged + wav.to_bytes(vowel(1, 147)))
   })
 }
 
 test "whole recordings with tags, chunks and padding encode as they do without" with scenarios {
   with_recordings(() => {
-    (first, second) = (wav_of(vowel(1, 147), 1050), wav_of(heard(vowel(1, 147), 0, 0.4), 1050))
+    (first, second) =
+      (mono_file(vowel(1, 147), 1050), mono_file(heard(vowel(1, 147), 0, 0.4), 1050))
     write_file("tagged.wav", first)
     write_file("listed.wav", second)
     expect run_command("encode tagged.wav listed.wav --rate 100 --out plain") == CommandResult {}
 
     zeros = List.filled(20, u8(0))
-    list = concat(["LIST", [18, 0, 0, 0], "INFOINAM", [6, 0, 0, 0], "hello", [0]])
     write_file("tagged.wav", concat([first, hello_tag, zeros, "TAGhello".pad_end(128)]))
-    write_file("listed.wav", second + list + hello_tag + zeros)
+    write_file("listed.wav", second + hello_list + hello_tag + zeros)
     expect run_command("encode tagged.wav listed.wav --rate 100 --out m") == CommandResult {}
     expect read_file_bytes("m") == read_file_bytes("plain")
     expect run_command("talk m")
@@ -596,7 +591,7 @@ fn disturbed_at(
   command: Str,
   act: concurrent fn(),
 ) -> (CommandResult, List<u8>?)? {
-  write_file("anna.wav", wav_of(conversation()[0]))
+  write_file("anna.wav", mono_file(conversation()[0], 1000))
   write_file("m", "HUDDLE1\nearlier")
   scenarios.wait(1s)
   (ended, acted) =
@@ -615,8 +610,11 @@ test "whenever an input is overwritten, encode saves one recording whole or noth
     with scenarios {
   with_recordings(() => {
     command = "encode {each("bo.wav anna.wav --speech", "anna.wav bo.wav")} -r 12 -o m"
-    other = wav_of(vowel(3, each(555, 600)))
-    whole = [success_with(wav_of(conversation()[0]), command), success_with(other, command)]
+    other = mono_file(vowel(3, each(555, 600)), 1000)
+    whole = [
+      success_with(mono_file(conversation()[0], 1000), command),
+      success_with(other, command),
+    ]
     var operation: Size = 1
     while disturbed_at(operation, command, () => write_file("anna.wav", other)) is some(outcome) {
       if not whole.has(outcome) {
@@ -633,8 +631,8 @@ test "a rumble isn't talk, though a voice that's no louder is" with scenarios {
   with_recordings(() => {
     voice = silence(4100) + vowel(1, 3280, 50.0) + silence(4920)
     rumble = signals.rumble(2, voice.size, 0.003, 60.0)
-    write_file("anna.wav", wav_of(mixed(voice, signals.noise(3, voice.size, 1)), 8200))
-    write_file("dee.wav", wav_of(mixed(rumble, signals.noise(4, voice.size, 1)), 8200))
+    write_file("anna.wav", mono_file(mixed(voice, signals.noise(3, voice.size, 1)), 8200))
+    write_file("dee.wav", mono_file(mixed(rumble, signals.noise(4, voice.size, 1)), 8200))
     expect run_command("encode anna.wav dee.wav --rate 48 --speech --out m") == CommandResult {}
     expect run_command("talk m")
       == talk_time(["1,anna,0.400,100,1,0.400", "2,dee,0.000,0,0,0.000", "0,,1.100,,,"])

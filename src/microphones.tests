@@ -1,14 +1,13 @@
 import system { FakeDisk }
+import ./helpers/wavs { fields, file_of, mono_file }
 
 const recorded: List<List<i16>> = [[1, 2, 3], [-1, -2, -3], [], [4, 5, 6, 7, 8, 9]]
 
 fn disk_with_recordings() -> FakeDisk {
-  var disk = FakeDisk.new(), stereo = wav.header(8000, 6) + wav.to_bytes([1, -1, 2, -2, 3, -3])
-  stereo.store_le16(22, 2)  // channels
-  stereo.store_le16(32, 4)  // stride
-  disk.files["pair.wav"] = stereo
-  disk.files["empty.wav"] = wav.header(8000, 0)
-  disk.files["long.wav"] = wav.header(8000, 6) + wav.to_bytes(recorded[3])
+  var disk = FakeDisk.new()
+  disk.files["pair.wav"] = file_of(fields(1, 2, 16), wav.to_bytes([1, -1, 2, -2, 3, -3]))
+  disk.files["empty.wav"] = mono_file(recorded[2])
+  disk.files["long.wav"] = mono_file(recorded[3])
   disk
 }
 

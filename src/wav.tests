@@ -1,5 +1,9 @@
 import random
 import ./helpers/signals
+import ./helpers/tags { BodySize, Extra, bytes_of }
+import ./helpers/wavs {
+  chunk, fields, file_of, long_header, mono_file, piped_file, stale_file, unstated,
+}
 
 // A file whose last `unseen` bytes can't be read.
 data InMemory { bytes: [u8], unseen: Size }
@@ -18,28 +22,6 @@ fn channels_of(file: [u8]) -> List<List<i16>> {
     format.extract(file[start..][..length * format.stride()], channel, edit out)
     out
   })
-}
-
-fn chunk(id: Str, body: [u8]) -> List<u8> {
-  concat([id, u32(body.size).le_bytes(), body, List.filled(body.size % 2, u8(0))])
-}
-
-// The fields of a fmt chunk, at 8 kHz.
-fn fields(tag: u16, channels: u8, bits: u8) -> List<u8> {
-  concat([
-    tag.le_bytes(),
-    [channels, 0, 0x40, 0x1f, 0, 0, 0, 0, 0, 0, channels * (bits / 8), 0, bits, 0],
-  ])
-}
-
-fn file_of(format: [u8], samples: [u8]) -> List<u8> {
-  chunk("RIFF", concat([
-    "WAVE",
-    chunk("JUNK", "odd"),
-    chunk("fmt ", format),
-    chunk("data", samples),
-    chunk("LIST", "tags"),
-  ]))
 }
 
 test "what it writes reads back" (samples: List<i16>, sample_rate: SampleRate) {
@@ -72,7 +54,7 @@ test "a track of more than 4 GB is written and read as RF64" {
 
 test "a file that was written to a pipe runs to its end" {
   var file = header(8000, 0) + to_bytes([5, 6])
-  file.store_le32(40, unknown_size)
+  file.store_le32(40, unstated)
   expect channels_of(file) == [[5, 6]]
 }
 
@@ -85,13 +67,6 @@ test "a header that was last written partway through the recording is refused" {
   expect parsed(header(8000, 2) + to_bytes([5, 6, 7, 8, 9, 10, 11])) fails :malformed
 }
 
-// The start of an RF64 file with one channel, whose ds64 chunk says that it has this many samples.
-fn long_header(length: Length) -> List<u8> {
-  var start = header(8000, 1 << 32)
-  for i, field in [72 + 2 * length, 2 * length, length] { start.store_le64(20 + 8 * i, u64(field)) }
-  start
-}
-
 test "an RF64 file whose recorder left its size at 0 is refused" {
   expect parsed(long_header(0) + to_bytes([5, 6])) fails :malformed
 }
@@ -102,10 +77,10 @@ test "whatever sizes its header gives, a file is read whole or refused" (seed: u
   samples = sound + [1000]
   is_long = each(false, true)
   has_true_total = each(false, true)
-  tags: List<u8> = each([], chunk("LIST", "tags"))
+  ending: List<u8> = each([], chunk("LIST", "tags"))
   for stated in 0..=samples.size {
     start = if is_long { long_header(stated) } else { header(8000, stated) }
-    var file = start + to_bytes(samples) + tags
+    var file = start + to_bytes(samples) + ending
     if has_true_total {
       file.store_le32(if is_long { 20 } else { 4 }, u32(file.size - 8))
     }
@@ -119,7 +94,7 @@ test "whatever sizes its header gives, a file is read whole or refused" (seed: u
 }
 
 test "a second recording in the same file is refused" {
-  first = header(8000, 2) + to_bytes([5, 6])
+  first = mono_file([5, 6])
   expect parsed(first + each(first, chunk("data", to_bytes([7, 8])))) fails :malformed
 }
 
@@ -172,12 +147,6 @@ fn parsed_in_reserve(file: [u8], reserved: Size) -> Wav {
   parse(InReserve { bytes: file, reserved })
 }
 
-// A file whose header was last written after `stated` bytes of its samples.
-fn stale_file(format: [u8], samples: [u8], stated: Size) -> List<u8> {
-  start = concat(["WAVE", chunk("fmt ", format), "data", u32(stated).le_bytes()])
-  concat(["RIFF", u32(start.size + stated).le_bytes(), start, samples])
-}
-
 test "a dead recorder's floats don't pass for a chunk that ends in its reserved gigabyte" {
   // The third is nearly 0.25, and spells "0}~>". The fourth would be a size of 1.05 billion.
   var floats = List<u8>()
@@ -201,7 +170,7 @@ test "a dead recorder's file is refused, whatever its samples spell and however 
   var rng = random.new(seed)
   name = bytes_between(edit rng, 4, ' ', '~')
   later = bytes_between(edit rng, 40, 1, 255)
-  size = each(0, 40, 41, rng.between(48, 9000), rng.between(9000, unknown_size))
+  size = each(0, 40, 41, rng.between(48, 9000), rng.between(9000, unstated))
   samples = concat([later[..12], name, u32(size).le_bytes(), later])
   var file = stale_file(any_format(), samples, 12)
   beyond = each(0, 1, 2, 5000)
@@ -211,7 +180,7 @@ test "a dead recorder's file is refused, whatever its samples spell and however 
   // Some recorders count all that they reserve in the file's own size, or leave that unstated. Then
   // samples that fit their end or the file's exactly can't be told from a chunk.
   if size >= 48 and beyond >= 2 {
-    file.store_le32(4, u32(each(min(reserved - 8, unknown_size), unknown_size)))
+    file.store_le32(4, u32(each(min(reserved - 8, unstated), unstated)))
     expect parsed_in_reserve(file, reserved) fails :malformed
   }
 }
@@ -237,67 +206,8 @@ test "a chunk with any name may follow the samples, if the file's own size count
 test "an ordinary chunk may be blank and padded, even if the file's own size leaves it out" {
   name = each("LIST", "JUNK", "PAD ", "bext", "iXML", "cue ", "smpl", "id3 ", "ID3 ", "_PMX")
   zeros = List.filled(601, u8(0))
-  expect channels_of(header(8000, 2) + to_bytes([5, 6]) + chunk(name, zeros) + zeros) == [[5, 6]]
+  expect channels_of(mono_file([5, 6]) + chunk(name, zeros) + zeros) == [[5, 6]]
 }
-
-type BodySize = Int where 0 <= it <= 20_000
-
-type Extra =
-  | id3v2(BodySize)
-  | id3v2_with_footer(BodySize)
-  | ape(BodySize)
-  | list(BodySize)
-  | id3_chunk(BodySize)
-  | headerless_ape(BodySize)
-  | empty_ape
-  | id3v1
-  | zeros(BodySize)
-
-fn Extra.bytes(self) -> List<u8> {
-  match self {
-    :id3v2(size) => concat(["ID3", [u8(2 + size % 3), 0, 0], seven_bit_bytes(size), filler(size)])
-    :id3v2_with_footer(size) => {
-      rest = concat([[4, 0, 0x10], seven_bit_bytes(size)])
-      concat(["ID3", rest, filler(size), "3DI", rest])
-    }
-    :ape(size) => {
-      items = ape_items(size)
-      ape_header(items, 0xa000_0000) + items + ape_header(items, 0x8000_0000)
-    }
-    :list(size) => chunk("LIST", concat(["INFO", chunk("INAM", filler(size))]))
-    :id3_chunk(size) => chunk(if size % 4 < 2 { "id3 " } else { "ID3 " }, Extra.id3v2(size).bytes())
-    :headerless_ape(size) => ape_items(size) + ape_header(ape_items(size), 0)
-    :empty_ape => ape_header([], 0)
-    :id3v1 => concat(["TAG", filler(125)])
-    :zeros(size) => List.filled(size, u8(0))
-  }
-}
-
-fn filler(size: Size) -> List<u8> { List.filled_by(size, i => u8.wrap(7 * i)) }
-
-fn seven_bit_bytes(size: Size) -> List<u8> {
-  [21, 14, 7, 0].map(shift => u8((size >> shift) & 127))
-}
-
-fn ape_items(size: BodySize) -> List<u8> {
-  ["Title", "Cover Art (Front)"].flat_map(key => concat([
-    u32(size).le_bytes(),
-    [2, 0, 0, 0],
-    key,
-    [0],
-    filler(size),
-  ]))
-}
-
-// A footer is the same, but for its flags.
-fn ape_header(items: [u8], flags: u32) -> List<u8> {
-  var bytes = copy "APETAGEX".bytes
-  count: u32 = if items.is_empty() { 0 } else { 2 }
-  for field in [2000, u32(items.size + 32), count, flags, 0, 0] { bytes.put_le32(field) }
-  bytes
-}
-
-fn bytes_of(extras: [Extra]) -> List<u8> { extras.flat_map(extra => extra.bytes()) }
 
 test "sound after any tags, chunks and padding is refused" (
   between: List<Extra>,
@@ -307,25 +217,17 @@ test "sound after any tags, chunks and padding is refused" (
   samples = to_bytes(signals.vowel(seed, size) + [1000])
   more = each(samples, header(8000, size + Int(1)) + samples, chunk("data", samples))
   last: List<u8> = each([], Extra.id3v2(16).bytes(), Extra.ape(5).bytes())
-  expect parsed(
-    header(8000, 2) + to_bytes([5, 6]) + bytes_of(between) + more + last
-  ) fails :malformed
+  expect parsed(mono_file([5, 6]) + bytes_of(between) + more + last) fails :malformed
 }
 
 test "any tags, chunks and padding may follow a tag" (size: BodySize, later: List<Extra>) {
   tag: Extra = each(:id3v2(size), :id3v2_with_footer(size), :ape(size), :empty_ape)
-  expect channels_of(header(8000, 2) + to_bytes([5, 6]) + tag.bytes() + bytes_of(later)) == [[5, 6]]
+  expect channels_of(mono_file([5, 6]) + tag.bytes() + bytes_of(later)) == [[5, 6]]
 }
 
 test "a tag that's cut short is refused" {
   tag = each(Extra.id3v2(9), Extra.id3v2_with_footer(9), Extra.ape(2)).bytes()
-  expect parsed(header(8000, 2) + to_bytes([5, 6]) + tag[..each(1..tag.size)]) fails :malformed
-}
-
-// A file as it's written to a pipe, with neither size stated.
-fn piped_file(format: [u8], samples: [u8]) -> List<u8> {
-  unknown = u32(unknown_size).le_bytes()
-  concat(["RIFF", unknown, "WAVE", chunk("fmt ", format), "data", unknown, samples])
+  expect parsed(mono_file([5, 6]) + tag[..each(1..tag.size)]) fails :malformed
 }
 
 test "a tag that ends a file of unstated size isn't sound" {
@@ -375,7 +277,7 @@ test "a large tag is found wherever it begins" {
 
 test "a second recording is refused after one of unstated size too" (between: List<Extra>) {
   first = piped_file(fields(1, 1, 16), to_bytes([5, 6]))
-  second = each(first, header(8000, 1) + to_bytes([7]), long_header(1) + to_bytes([7]))
+  second = each(first, mono_file([7]), long_header(1) + to_bytes([7]))
   expect parsed(first + bytes_of(between) + second + bytes_of(between)) fails :malformed
 }
 
