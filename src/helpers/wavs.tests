@@ -1,4 +1,5 @@
 // Builds WAV files, both whole ones and those that a recorder leaves unfinished.
+import random
 import ../meeting { Length, SampleRate }
 import ../wav { header, to_bytes }
 
@@ -48,4 +49,14 @@ pub fn fields(tag: u16, channels: u8, bits: u8, sample_rate: u32 = 8000) -> List
 
 pub fn chunk(id: Str, body: [u8]) -> List<u8> {
   concat([id, u32(body.size).le_bytes(), body, List.filled(body.size % 2, u8(0))])
+}
+
+pub fn any_format() -> List<u8> {
+  each(fields(1, 1, 16), fields(1, 1, 24), fields(1, 2, 24), fields(1, 1, 32), fields(3, 1, 32))
+}
+
+pub fn bytes_between(edit rng: random.Rng, size: Size, low: u8, high: u8) -> List<u8> {
+  var bytes = List<u8>()
+  for _ in 0..size { bytes.push(u8(rng.between(low, high))) }
+  bytes
 }
