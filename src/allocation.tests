@@ -98,7 +98,10 @@ test "the neediest track that can be paid wins, and the first of a tie" {
   expect neediest(bids, 9) is none
 }
 
-// The model makes every ladder first, and works out everything else again at each step.
+// This model checks the order of the steps on loud sounds and longer frames. There the encoder's
+// sums in F32 are rounded, so plain_allocation.tests, which measures exactly, can't be compared
+// with it. This one trusts the encoder's figures but none of its shortcuts: it makes every ladder
+// first, and works out everything else again at each step.
 fn model_widths(tracks: [Excerpt], leader: Size, bits: Size) -> List<Int> {
   ladders = tracks.map(track => Ladder(track.with_lead_in()))
   var chosen = List.filled_by(4, i => Int(i == leader))

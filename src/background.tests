@@ -1,16 +1,11 @@
-import ./meeting { Track }
+import ./helpers/meetings { meeting_of }
 
 // The background in each frame of each track, where frames have 20 samples and the energy falls
 // from 2,000 by 1 a frame. So a background shows where its stretch ends, and how long that is.
 fn backgrounds(lengths: [Length]) -> List<List<Energy>> {
-  meeting = Meeting {
-    sample_rate: 1000,
-    tracks: lengths.map(length => Track { name: "seat", length }),
-  }
-
   var found = List.filled(lengths.size, List<Energy>())
   each_frame(
-    meeting,
+    meeting_of(lengths, 1000),
     span => List.filled_by(span.end - span.first, offset => List.filled(lengths.size, Sound {
       energy: 2000 - span.first - offset,
     })),

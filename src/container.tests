@@ -1,11 +1,7 @@
 import ./helpers/in_memory { next_of }
+import ./helpers/meetings { meeting_of }
 
-fn pair() -> Meeting {
-  Meeting {
-    sample_rate: 16_000,
-    tracks: [Track { name: "a", length: 300 }, Track { name: "", length: 0 }],
-  }
-}
+fn pair() -> Meeting { meeting_of([300, 0], 16_000, ["a", ""]) }
 
 // Reads the header and this many blocks.
 fn read_back(file: [u8], blocks: Size) -> (Meeting, List<List<u8>>) {

@@ -1,12 +1,11 @@
-import ./helpers/in_memory { blocks_of, decoded, encoded, lowest_rate }
+import ./helpers/in_memory { FewTracks, blocks_of, decoded, encoded, lowest_rate }
+import ./helpers/meetings { lengths_of, meeting_of }
 import ./helpers/signals { heard, mixed, silence, snr, vowel }
 
-type Tracks = List<List<i16>> where 1 <= it.size <= 5
-
-test "every track keeps its length" (others: Tracks, extra: u8) {
+test "every track keeps its length" (others: FewTracks, extra: u8) {
   tracks = others + [signals.noise(1, 3, 100)]
   file = encoded(tracks, 1000, lowest_rate(tracks, 1000) + extra)
-  expect decoded(file).map(track => track.size) == tracks.map(track => track.size)
+  expect lengths_of(decoded(file)) == lengths_of(tracks)
 }
 
 test "with bits to spare, tracks that end at the edges of frames and blocks come back exactly" {
@@ -51,7 +50,7 @@ test "a forged block is refused, or plays at the right length" (changes: List<(u
   tracks = [vowel(1, 50), heard(vowel(1, 45), 3, 0.5), vowel(2, 30)]
   file = encoded(tracks, 1000, 24)
   var chain = Chain()
-  header = chain.wrap_header(in_memory.meeting_of(tracks, 1000))
+  header = chain.wrap_header(meeting_of(lengths_of(tracks), 1000))
   var body = copy file[header.size + 4..file.size - 4]
   for (at, byte) in changes { body[Int(at) % body.size] = byte }
   played = decoded(header + chain.wrap(body)) catch _ {
@@ -59,7 +58,7 @@ test "a forged block is refused, or plays at the right length" (changes: List<(u
     return
   }
 
-  expect played.map(track => track.size) == [50, 45, 30]
+  expect lengths_of(played) == [50, 45, 30]
 }
 
 test "at any sample rate, the lowest rate that's accepted keeps every length" (
@@ -69,5 +68,5 @@ test "at any sample rate, the lowest rate that's accepted keeps every length" (
   size = sample_rate / 50 + 1
   tracks = [signals.noise(1, size, 32767), List.filled(short, i16(-32768)), silence(size - 2)]
   file = encoded(tracks, sample_rate, lowest_rate(tracks, sample_rate))
-  expect decoded(file).map(track => track.size) == tracks.map(track => track.size)
+  expect lengths_of(decoded(file)) == lengths_of(tracks)
 }

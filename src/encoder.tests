@@ -1,10 +1,9 @@
 import ./echo { Echo }
-import ./helpers/in_memory { blocks_of, decoded, encoded, lowest_rate }
-import ./helpers/signals { heard, mixed, silence, squared_error, vowel }
+import ./helpers/in_memory { FewTracks, blocks_of, decoded, encoded, lowest_rate }
+import ./helpers/meetings { lengths_of, meeting_of }
+import ./helpers/signals { heard, mixed, silence, squared_error, vowel, window }
 
-type Tracks = List<List<i16>> where 1 <= it.size <= 5
-
-test "the file never exceeds the rate" (tracks: Tracks, extra: u8) {
+test "the file never exceeds the rate" (tracks: FewTracks, extra: u8) {
   length = tracks.map(track => track.size).max() else panic("there is a track")
   if length == 0 {
     expect encoded(tracks, 1000, 64) fails :no_samples
@@ -19,12 +18,12 @@ test "the file never exceeds the rate" (tracks: Tracks, extra: u8) {
 
 fn frames_of(file: [u8]) -> List<Frame> { blocks_of(file).1.flat_map(block => block.frames) }
 
-fn leads_of(file: [u8]) -> List<(Size, Bool)> {
-  frames_of(file).map(frame => (frame.leader, frame.is_pause))
+fn leads_of(file: [u8]) -> List<Lead> {
+  frames_of(file).map(frame => Lead { leader: u8(frame.leader), is_pause: frame.is_pause })
 }
 
 test "wider leaders are the same leaders, and still fit the rate" (
-  tracks: Tracks,
+  tracks: FewTracks,
   leader_width: Width,
   by_speech: Bool,
   extra: u8,
@@ -124,10 +123,6 @@ fn measure_copies(tracks: [List<i16>], rate: Rate) -> List<Measured> {
   copies
 }
 
-fn window(track: [i16], start: Int, size: Size) -> List<i16> {
-  List.filled_by(size, i => track.get(start + i) else 0)
-}
-
 fn error_in(original: [i16], played: [i16], start: Int, size: Size) -> Int {
   squared_error(window(original, start, size), window(played, start, size))
 }
@@ -152,13 +147,9 @@ test "a copy of a source that came back exactly has just the error of its figure
   expect exact.all(measured => measured.error == measured.figure)
 }
 
-fn leaders_of(tracks: [List<i16>]) -> List<Size> {
-  blocks_of(encoded(tracks, 1000, 20)).1.flat_map(block => block.frames.map(frame => frame.leader))
-}
-
 test "a silent microphone with an offset doesn't take the lead by ending inside a frame" {
   tracks = [signals.noise(1, 210, 300), List.filled(each(50, 210), i16(1000))]
-  expect leaders_of(tracks) == List.filled(11, 0)
+  expect leads_of(encoded(tracks, 1000, 20)) == List.filled(11, Lead { leader: 0 })
 }
 
 type RumbleHertz = Int where 10 <= it <= 150
@@ -194,7 +185,7 @@ test "a rumble on any seats leaves the pauses, and each speaker's time" (
   })
 
   leads = speech_leads(
-    in_memory.meeting_of(tracks, sample_rate),
+    meeting_of(lengths_of(tracks), sample_rate),
     Trims(),
     100,
     (from, to) => tracks.map(track => window(track, from, to - from)),

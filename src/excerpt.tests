@@ -1,6 +1,7 @@
 import random
-import ./meeting { Meeting, SampleRate, Track }
+import ./helpers/meetings { meeting_of }
 import ./helpers/signals
+import ./meeting { SampleRate }
 
 // Fits the frame that follows the first `reach` samples.
 fn fit_of(target: [i16], source: [i16], reach: FrameSize) -> Fit {
@@ -73,7 +74,7 @@ test "at any sample rate and pitch, the delay that's found is as good as the tru
   any_rate: SampleRate,
 ) {
   sample_rate = each(32_000, 44_100, 48_000, 96_000, any_rate)
-  table = Meeting { sample_rate, tracks: [Track { name: "seat", length: 1 }] }
+  table = meeting_of([1], sample_rate)
   (reach, full) = (table.reach(), table.frame_size())
   var rng = random.new(seed)
   size = each(full, rng.between(1, full), rng.between(1, 20))

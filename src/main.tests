@@ -7,6 +7,7 @@ import server/scenarios {
 }
 import ./container
 import ./helpers/in_memory
+import ./helpers/meetings { lengths_of, meeting_of }
 import ./helpers/signals { heard, mixed, silence, vowel }
 import ./helpers/tags { hello_list, hello_tag }
 import ./helpers/wavs { mono_file }
@@ -171,7 +172,7 @@ test "decode exports nothing from a damaged file" with scenarios {
 test "decode exports nothing from a forged frame, even if its checksum is right" with scenarios {
   with_recordings(() => {
     var chain = container.Chain()
-    header = chain.wrap_header(in_memory.meeting_of(conversation(), 1000))
+    header = chain.wrap_header(meeting_of(lengths_of(conversation()), 1000))
     write_file("forged", header + chain.wrap([0, 0, 0, 0]))  // Both tracks are copies.
     expect run_command("decode forged -o out")
       == refusal(`"forged": it's damaged: a frame's leader isn't coded directly`)

@@ -1,4 +1,4 @@
-import ./meeting { Track }
+import ./helpers/meetings { meeting_of }
 
 // Takes each row's seat and length, and returns the lines after the heading.
 fn report(parts: [(Size?, Milliseconds)]) -> List<Text> {
@@ -8,8 +8,8 @@ fn report(parts: [(Size?, Milliseconds)]) -> List<Text> {
     start += length
   }
 
-  tracks: List<Track> = [Track { name: "anna", length: start }, Track { name: "bo", length: 0 }]
-  csv(rows, Meeting { sample_rate: 1000, tracks }).lines()[1..].map(line => "{line}")
+  meeting = meeting_of([start, 0], 1000, ["anna", "bo"])
+  csv(rows, meeting).lines()[1..].map(line => "{line}")
 }
 
 test "a row under 0.3 seconds counts as talk, but doesn't end another seat's turn" {

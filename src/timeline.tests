@@ -1,10 +1,11 @@
-import ./meeting { SampleRate, Track }
+import ./helpers/meetings { meeting_of }
+import ./meeting { SampleRate }
 
 fn rows_of(seats: [Size?], sample_rate: SampleRate, length: Length) -> Text {
   var timeline = Timeline()
   for seat in seats { timeline.add_frame(seat) }
-  tracks: List<Track> = [Track { name: "anna", length: 1 }, Track { name: "bo", length }]
-  timeline.csv(Meeting { sample_rate, tracks }).trim_prefix("start,end,track,name\n")
+  meeting = meeting_of([1, length], sample_rate, ["anna", "bo"])
+  timeline.csv(meeting).trim_prefix("start,end,track,name\n")
 }
 
 test "frames with one leader make one turn, and the last ends with the recording" {

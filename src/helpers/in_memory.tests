@@ -3,18 +3,15 @@ import ../block { Block }
 import ../budget { Rate }
 import ../decoder
 import ../encoder
-import ../meeting { Meeting, SampleRate, Track }
+import ../meeting { Meeting, SampleRate }
 import ../player { Player }
 import ../trim { Trims }
 import ../voice { Width }
+import ./meetings { lengths_of, meeting_of }
+import ./signals { window }
 
-pub fn meeting_of(tracks: [List<i16>], sample_rate: SampleRate, speech: Bool = false) -> Meeting {
-  Meeting {
-    sample_rate,
-    tracks: tracks.map(samples => Track { name: "seat", length: samples.size }),
-    marks_pauses: speech,
-  }
-}
+// The samples of a small table, for tests that generate them.
+pub type FewTracks = List<List<i16>> where 1 <= it.size <= 5
 
 pub fn lowest_rate(
   tracks: [List<i16>],
@@ -22,7 +19,7 @@ pub fn lowest_rate(
   speech: Bool = false,
   leader_width: Width = 1,
 ) -> Rate {
-  meeting = meeting_of(tracks, sample_rate, speech)
+  meeting = Meeting { ..meeting_of(lengths_of(tracks), sample_rate), marks_pauses: speech }
   _ = budget.frame_bytes(meeting, 1, leader_width) catch :needs_rate(rate) { return u32(rate) }
   1
 }
@@ -37,13 +34,11 @@ pub fn encoded(
 ) -> List<u8> {
   var file = List<u8>()
   encoder.encode(
-    meeting_of(tracks, sample_rate, speech),
+    Meeting { ..meeting_of(lengths_of(tracks), sample_rate), marks_pauses: speech },
     rate,
     leader_width,
     Trims(),
-    (from, to) => tracks.map(
-      samples => List.filled_by(to - from, i => samples.get(from + i) else 0)
-    ),
+    (from, to) => tracks.map(track => window(track, from, to - from)),
     bytes => file.extend(bytes),
     batch_samples,
   )

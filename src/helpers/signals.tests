@@ -66,6 +66,11 @@ pub fn heard(sound: [i16], delay: Size, gain: F64) -> List<i16> {
 
 pub fn mixed(a: [i16], b: [i16]) -> List<i16> { List.filled_by(a.size, i => a[i] + b[i]) }
 
+// The samples from `start` on, with zeros for any before the track's start or after its end.
+pub fn window(track: [i16], start: Int, size: Size) -> List<i16> {
+  List.filled_by(size, i => track.get(start + i) else 0)
+}
+
 pub fn energy(sound: [i16]) -> Int { sound.sum(sample => Int(sample) * sample) }
 
 pub fn squared_error(original: [i16], decoded: [i16]) -> Int {
