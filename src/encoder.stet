@@ -25,7 +25,7 @@ data CodedBlock { span: Span, body: List<u8>, frames: ProofOnly<List<Frame>> }
 
 // `read(from, to)` returns those samples of each track, with zeros for any that are before its
 // start or after its end. The file's bytes are passed to `add`. If the meeting marks pauses, its
-// leaders are chosen by speech, with these trims, and otherwise by loudness. They get at least
+// leaders are chosen by speech, with these trims, and otherwise by energy. They get at least
 // `leader_width` bits for each sample, and a rate that can't pay for that is refused.
 pub fn encode<E>(
   meeting: Meeting,
@@ -143,7 +143,7 @@ fn speech_leads<E>(
 // A leader depends on the frames before it, so leaders are chosen before the blocks go their ways.
 fn Batch.loudest_leads(self, meeting: Meeting, edit follower: Follower) -> List<Lead> {
   var leads = List<Lead>()
-  for energies in @measure(meeting, leader.loudness) {
+  for energies in @measure(meeting, sound.energy_of) {
     leads.push(Lead { leader: u8(follower.next(energies)) })
   }
 

@@ -8,8 +8,8 @@ const clear_lead = 3
 // Any other takes over when it has been the loudest for this many frames in a row.
 const patience = 5
 
-// An energy, perhaps times a trim's factor.
-pub type Level = i128
+// What tracks compete by: their energy, or with `--speech` their level times their trim's factor.
+pub type Score = i128
 
 type Streak = Int where 0 <= it < patience
 
@@ -20,28 +20,28 @@ pub type Follower { pub readonly leader: Size? = none, challenger: Size = 0, str
 
 pub fn Follower.new() -> Follower { Follower {} }
 
-// Takes each track's loudness in the next frame, and returns that frame's leader.
-pub fn Follower.next(edit self, levels: [Energy]) -> Size {
-  require levels.size > 0
-  claim result < levels.size
+// Takes each track's energy in the next frame, and returns that frame's leader.
+pub fn Follower.next(edit self, energies: [Energy]) -> Size {
+  require energies.size > 0
+  claim result < energies.size
 
   // The lead never stays with a microphone while another is much louder.
-  claim every level in levels { level <= 3 * levels[result] }
+  claim every energy in energies { energy <= 3 * energies[result] }
 
-  loudest = levels.find_max_by(level => level) else panic("there is a track")
-  @challenge(loudest, levels.map(level => i128(level)))
+  loudest = energies.find_max_by(energy => energy) else panic("there is a track")
+  @challenge(loudest, energies.map(energy => i128(energy)))
 }
 
 // Returns the leader of a frame in which only this track may take over.
-pub fn Follower.challenge(edit self, challenger: Size, levels: [Level]) -> Size {
+pub fn Follower.challenge(edit self, challenger: Size, scores: [Score]) -> Size {
   leader = @leader else challenger
   streak = if challenger == @challenger { @streak + 1 } else { 1 }
-  if levels[challenger] <= levels[leader] {
+  if scores[challenger] <= scores[leader] {
     self = Follower { leader }
     return leader
   }
 
-  if levels[challenger] > clear_lead * levels[leader] or streak == patience {
+  if scores[challenger] > clear_lead * scores[leader] or streak == patience {
     self = Follower { leader: challenger }
     return challenger
   }
@@ -52,17 +52,3 @@ pub fn Follower.challenge(edit self, challenger: Size, levels: [Level]) -> Size 
 
 // Notes a frame that has no challenger.
 pub fn Follower.end_streak(edit self) { @streak = 0 }
-
-// The energy around the average, so that a microphone with a constant offset doesn't seem loud.
-pub simd fn loudness(samples: [i16]) -> Energy {
-  require samples.size <= meeting.max_frame_size
-
-  if samples.is_empty() { return 0 }
-  var sum = 0, squares = 0
-  for sample in samples {
-    sum += sample
-    squares += i32(sample) * i32(sample)
-  }
-
-  squares - sum * sum / samples.size
-}

@@ -1,6 +1,6 @@
 fn leaders(frames: [[Energy; 3]]) -> List<Size> {
   var follower = Follower(), chosen = List<Size>()
-  for levels in frames { chosen.push(follower.next(levels)) }
+  for energies in frames { chosen.push(follower.next(energies)) }
   chosen
 }
 
@@ -21,11 +21,4 @@ test "a streak that's broken starts again" {
   close: [Energy; 3] = [10, 11, 0]
   other: [Energy; 3] = each([12, 11, 0], [10, 11, 12])
   expect leaders([[9, 0, 0], close, close, close, close, other, close]) == [0, 0, 0, 0, 0, 0, 0]
-}
-
-test loudness {
-  []                 => 0
-  [500, 500, 500]    => 0
-  [503, 497]         => 18
-  [-32768, 32767, 1] => 2147418114
 }

@@ -1,5 +1,12 @@
 import math { tau }
 
+test energy_of {
+  []                 => 0
+  [500, 500, 500]    => 0
+  [503, 497]         => 18
+  [-32768, 32767, 1] => 2147418114
+}
+
 // How many decibels a tone's treble is below its energy.
 fn loss(hertz: F64, sample_rate: SampleRate) -> F64 {
   tone = List.filled_by(sample_rate / 50, i => {
@@ -7,8 +14,8 @@ fn loss(hertz: F64, sample_rate: SampleRate) -> F64 {
     i16(height.round().to_int() else panic("it's a number"))
   })
 
-  Sound { energy, treble: kept } = Sound.of(tone, sample_rate)
-  10.0 * (F64(energy) / F64(kept)).log10()
+  measured = Sound.of(tone, sample_rate)
+  10.0 * (F64(measured.energy) / F64(measured.treble)).log10()
 }
 
 test "treble leaves out the same pitches at any sample rate" {
@@ -25,5 +32,5 @@ test "an offset has no treble, and nor has a frame that's too short for an avera
 test "the largest frame's treble doesn't overflow at full scale" {
   half_period = each(1, 260, 269, 280)  // The gain is highest near 269.
   square = List.filled_by(7680, i => i16(if i / half_period % 2 == 0 { 32_767 } else { -32_768 }))
-  expect treble(square, 384_000) > 6000 * 32_767 * 32_767
+  expect treble_of(square, 384_000) > 6000 * 32_767 * 32_767
 }

@@ -2,7 +2,7 @@
 // run of frames in which none is live is a pause.
 import ./background { Reading }
 import ./container { Span }
-import ./leader { Follower, Lead, Level }
+import ./leader { Follower, Lead, Score }
 import ./meeting { Meeting }
 import ./sound { Sound }
 import ./trim { Trims }
@@ -61,8 +61,8 @@ fn Listener.hear(edit self, readings: [Reading]) {
   claim @heard == old @heard + [readings]
 
   @heard = proof_only(@heard + [readings])
-  levels = List.filled_by(readings.size, track => @trims.apply(track, readings[track].level()))
-  challenger = challenger_among(readings, levels) else {
+  scores = List.filled_by(readings.size, track => @trims.apply(track, readings[track].level()))
+  challenger = challenger_among(readings, scores) else {
     @follower.end_streak()
     @quiet += 1
     return
@@ -74,7 +74,7 @@ fn Listener.hear(edit self, readings: [Reading]) {
 
   // A new follower has no leader, so the challenger leads at once.
   if is_pause { @follower = Follower() }
-  @leads.push(Lead { leader: u8(@follower.challenge(challenger, levels)) })
+  @leads.push(Lead { leader: u8(@follower.challenge(challenger, scores)) })
 }
 
 fn Listener.finish(self) -> List<Lead> {
@@ -88,14 +88,14 @@ fn quiet_lead(earlier: [Lead], is_pause: Bool) -> Lead {
   Lead { leader: earlier.last()?.leader else 0, is_pause }
 }
 
-// The live track with the highest level, and the earlier on a tie.
-fn challenger_among(readings: [Reading], levels: [Level]) -> Size? {
-  require levels.size == readings.size
+// The live track with the highest score, and the earlier on a tie.
+fn challenger_among(readings: [Reading], scores: [Score]) -> Size? {
+  require scores.size == readings.size
   claim (result is none) == is_quiet(readings)
   claim if result is some(found) {
-    is_live(found, readings) and every track, level in levels {
+    is_live(found, readings) and every track, score in scores {
       if is_live(track, readings) {
-        level < levels[found] or (level == levels[found] and found <= track)
+        score < scores[found] or (score == scores[found] and found <= track)
       }
     }
   }
@@ -103,7 +103,7 @@ fn challenger_among(readings: [Reading], levels: [Level]) -> Size? {
   var best: Size? = none
   for track, reading in readings {
     if not reading.is_live() { continue }
-    if best is some(rival) and levels[rival] >= levels[track] { continue }
+    if best is some(rival) and scores[rival] >= scores[track] { continue }
     best = track
   }
 

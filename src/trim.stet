@@ -1,5 +1,5 @@
 // How much more or less each track's level counts when a speaker is chosen.
-import ./leader { Level }
+import ./leader { Score }
 import ./meeting { Energy }
 
 const max_decibels = 40
@@ -48,8 +48,8 @@ pub fn Trims.check_tracks(self, count: Size) {
   if not @by_number.all((number, _) => 1 <= number <= count) { fail BadTrim.no_such_track }
 }
 
-// The level of the track with this index, in a unit that's the same for all tracks.
-pub fn Trims.apply(self, track: Size, level: Energy) -> Level {
+// The trimmed level of the track with this index, in a unit that's the same for all tracks.
+pub fn Trims.apply(self, track: Size, level: Energy) -> Score {
   above_lowest = (@by_number.get(track + 1) else 0) + max_decibels
   i128(level) * factors[above_lowest % 10] * Int(10).pow(above_lowest / 10)
 }
