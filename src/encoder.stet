@@ -2,40 +2,36 @@
 import parallel
 import cursor/low_bits
 import ./allocation
+import ./batch { Batch, read_batch }
 import ./block { Block }
 import ./budget { Rate }
+import ./chooser { Chooser, LeadRule }
 import ./container { Chain, Span, block_frames }
-import ./excerpt { Excerpt }
 import ./field
 import ./frame { Frame, Layout }
-import ./leader { Follower, Lead }
-import ./meeting { Length, Meeting }
-import ./sound { Sound }
-import ./speech
-import ./trim { Trims }
+import ./leader { Lead }
+import ./meeting { Meeting }
 import ./voice { Width }
 
 // A batch has at least this many blocks, to keep a few cores busy.
 const min_batch_blocks = 4
 
-// Each track's samples for a span of frames, after the samples that its first frame can reach.
-type Batch { span: Span, tracks: List<List<i16>> }
-
 data CodedBlock { span: Span, body: List<u8>, frames: ProofOnly<List<Frame>> }
 
 // `read(from, to)` returns those samples of each track, with zeros for any that are before its
-// start or after its end. The file's bytes are passed to `add`. If the meeting marks pauses, its
-// leaders are chosen by speech, with these trims, and otherwise by energy. They get at least
+// start or after its end. The file's bytes are passed to `add`. Leaders get at least
 // `leader_width` bits for each sample, and a rate that can't pay for that is refused.
 pub fn encode<E>(
   meeting: Meeting,
   rate: Rate,
   leader_width: Width,
-  trims: Trims,
+  rule: LeadRule,
   read: fn(Int, Int) -> List<List<i16>> fails E,
   add: fn([u8]) fails E,
   batch_samples: Size = 1 << 23,
 ) {
+  proved require if rule.finds_pauses() { meeting.marks_pauses }
+
   // The blocks cover each of the meeting's frames once, and in order.
   claim before add_block(coded, _, _) { coded.span.is_block(add_block.calls.size, meeting) }
   claim if succeeds { add_block.calls.size == container.block_count(meeting) }
@@ -51,27 +47,17 @@ pub fn encode<E>(
   frame_bytes = budget.frame_bytes(meeting, rate, leader_width)
   frame_size = meeting.frame_size()
   blocks = max(batch_samples / (meeting.tracks.size * block_frames * frame_size), min_batch_blocks)
-  spoken: List<Lead>? = if meeting.marks_pauses {
-    speech_leads(meeting, trims, blocks * block_frames, read)
-  } else {
-    none
-  }
-
-  var chain = Chain(), follower = Follower()
+  var leaders = Chooser(rule, meeting, blocks * block_frames, read), chain = Chain()
   _ = hand_over(chain.wrap_header(meeting), add)
   for batches, span in container.whole(meeting).split(blocks * block_frames) {
     invariant add_block.calls.size == min(batches * blocks, container.block_count(meeting))
     invariant is_on_budget(meeting, frame_bytes)
 
     batch = read_batch(span, meeting, read)
-    leads = if spoken is some(all) {
-      copy all[span.first..span.end]
-    } else {
-      batch.loudest_leads(meeting, edit follower)
-    }
-
+    leads = leaders.next(batch, meeting)
     coded = parallel.map(span.split(block_frames), part => {
-      batch.encode_block(
+      encode_block(
+        batch,
         meeting,
         part,
         leads[part.first - span.first..part.end - span.first],
@@ -115,54 +101,9 @@ spec fn is_on_budget(meeting: Meeting, frame_bytes: Size) -> Bool {
       + container.frames_in(blocks, meeting) * frame_bytes
 }
 
-fn read_batch<E>(
-  span: Span,
-  meeting: Meeting,
-  read: fn(Int, Int) -> List<List<i16>> fails E,
-) -> Batch {
-  size = meeting.frame_size()
-  Batch { span, tracks: read(span.first * size - meeting.reach(), span.end * size) }
-}
-
-// A background depends on up to 20 seconds that are still to come, and a crowded table has too many
-// samples to keep for so long. So the meeting is read through once just for its leads.
-fn speech_leads<E>(
-  meeting: Meeting,
-  trims: Trims,
-  batch_frames: Length,
-  read: fn(Int, Int) -> List<List<i16>> fails E,
-) -> List<Lead> {
-  speech.leads(meeting, trims, span => {
-    span.split(batch_frames).flat_map(part => {
-      read_batch(part, meeting, read)
-        .measure(meeting, samples => Sound.of(samples, meeting.sample_rate))
-    })
-  })
-}
-
-// A leader depends on the frames before it, so leaders are chosen before the blocks go their ways.
-fn Batch.loudest_leads(self, meeting: Meeting, edit follower: Follower) -> List<Lead> {
-  var leads = List<Lead>()
-  for energies in @measure(meeting, sound.energy_of) {
-    leads.push(Lead { leader: u8(follower.next(energies)) })
-  }
-
-  leads
-}
-
-// What `meter` finds for every track in each frame. The zeros after a track's end are left out,
-// since the drop to them from an offset would seem loud.
-fn Batch.measure<T: Plain>(self, meeting: Meeting, meter: pure fn([i16]) -> T) -> List<List<T>> {
-  parallel.filled_by(@span.end - @span.first, offset => {
-    start = meeting.reach() + offset * meeting.frame_size()
-    sizes = meeting.sizes_in(@span.first + offset)
-    List.filled_by(sizes.size, track => meter(@tracks[track][start..][..sizes[track]]))
-  })
-}
-
 // Bits that a frame can't use go to the next one in its block.
-fn Batch.encode_block(
-  self,
+fn encode_block(
+  batch: Batch,
   meeting: Meeting,
   span: Span,
   leads: [Lead],
@@ -198,7 +139,7 @@ fn Batch.encode_block(
     lead = leads[number - span.first]
     bits = spare + 8 * frame_bytes
     var allocated =
-      allocation.allocate(@excerpts(meeting, number), lead.leader, layout, bits, leader_width)
+      allocation.allocate(batch.excerpts(meeting, number), lead.leader, layout, bits, leader_width)
     if lead.is_pause { allocated.frame.mark_as_pause() }
     allocated.frame.write(edit out)
     spec frames += [allocated.frame]
@@ -221,19 +162,4 @@ spec fn have_leads(frames: [Frame], leads: [Lead]) -> Bool {
 
 spec fn have_wide_leaders(frames: [Frame], width: Width) -> Bool {
   every frame in frames { frame.has_wide_leader(width) }
-}
-
-// What each track has in the frame with this number.
-fn Batch.excerpts(self, meeting: Meeting, number: Length) -> List<Excerpt> {
-  claim result.map(track => track.size) == meeting.sizes_in(number)
-  claim every track in result { track.reach == meeting.reach() }
-
-  (reach, size) = (meeting.reach(), meeting.frame_size())
-  start = (number - @span.first) * size
-  var excerpts = List<Excerpt>()
-  for track, heard in meeting.sizes_in(number) {
-    excerpts.push(Excerpt(@tracks[track][start..][..reach + size], reach, heard))
-  }
-
-  excerpts
 }

@@ -1,7 +1,11 @@
 import ./echo { Echo }
 import ./helpers/in_memory { FewTracks, blocks_of, decoded, encoded, lowest_rate }
-import ./helpers/meetings { lengths_of, meeting_of }
 import ./helpers/signals { heard, mixed, silence, squared_error, vowel, window }
+import ./trim { Trims }
+import ./excerpt { Excerpt }
+
+const untrimmed_speech = LeadRule.by_speech(Trims())
+const rules: List<LeadRule> = [:by_energy, untrimmed_speech]
 
 test "the file never exceeds the rate" (tracks: FewTracks, extra: u8) {
   length = tracks.map(track => track.size).max() else panic("there is a track")
@@ -10,9 +14,9 @@ test "the file never exceeds the rate" (tracks: FewTracks, extra: u8) {
     return
   }
 
-  for by_speech in [false, true] {
-    rate = lowest_rate(tracks, 1000, by_speech) + extra / 8
-    expect 8 * encoded(tracks, 1000, rate, speech: by_speech).size <= rate * length
+  for rule in rules {
+    rate = lowest_rate(tracks, 1000, rule) + extra / 8
+    expect 8 * encoded(tracks, 1000, rate, rule: rule).size <= rate * length
   }
 }
 
@@ -25,7 +29,6 @@ fn leads_of(file: [u8]) -> List<Lead> {
 test "wider leaders are the same leaders, and still fit the rate" (
   tracks: FewTracks,
   leader_width: Width,
-  by_speech: Bool,
   extra: u8,
 ) {
   length = tracks.map(track => track.size).max() else panic("there is a track")
@@ -34,11 +37,12 @@ test "wider leaders are the same leaders, and still fit the rate" (
     return
   }
 
-  lowest = lowest_rate(tracks, 1000, by_speech, leader_width)
+  rule = each(rules)
+  lowest = lowest_rate(tracks, 1000, rule, leader_width)
   for rate in [lowest, lowest + extra] {
-    file = encoded(tracks, 1000, rate, speech: by_speech, leader_width: leader_width)
+    file = encoded(tracks, 1000, rate, rule: rule, leader_width: leader_width)
     expect 8 * file.size <= rate * length
-    expect leads_of(file) == leads_of(encoded(tracks, 1000, rate, speech: by_speech))
+    expect leads_of(file) == leads_of(encoded(tracks, 1000, rate, rule: rule))
     for frame in frames_of(file) {
       expect frame.roles[frame.leader] is :direct(direct) and direct.tuning.width >= leader_width
     }
@@ -67,15 +71,15 @@ test "silence takes no more at a high rate than at the lowest" {
 test "the size of a batch doesn't change the file" {
   voice = signals.vowel(1, 4700)
   tracks = [voice, signals.heard(voice, 15, 0.5), signals.vowel(2, 4100)]
-  by_speech = each(false, true)
-  expect encoded(tracks, 1000, 16, batch_samples: 1, speech: by_speech)
-    == encoded(tracks, 1000, 16, speech: by_speech)
+  rule = each(rules)
+  expect encoded(tracks, 1000, 16, batch_samples: 1, rule: rule)
+    == encoded(tracks, 1000, 16, rule: rule)
 }
 
 test "a pause is coded like any other frame, even if its leader is empty" {
   hum = signals.noise(1, 1210, 300)
   tracks = [each(hum, []), heard(hum, 3, 0.5), signals.noise(2, 900, 100)]
-  file = encoded(tracks, 1000, 1000, speech: true)
+  file = encoded(tracks, 1000, 1000, rule: untrimmed_speech)
   expect blocks_of(file).1
     .all(block => block.frames.all(frame => frame.is_pause and frame.leader == 0))
   expect decoded(file) == tracks
@@ -150,51 +154,4 @@ test "a copy of a source that came back exactly has just the error of its figure
 test "a silent microphone with an offset doesn't take the lead by ending inside a frame" {
   tracks = [signals.noise(1, 210, 300), List.filled(each(50, 210), i16(1000))]
   expect leads_of(encoded(tracks, 1000, 20)) == List.filled(11, Lead { leader: 0 })
-}
-
-type RumbleHertz = Int where 10 <= it <= 150
-type RumblePeak = Int where 30 <= it <= 10_000
-
-test "a rumble on any seats leaves the pauses, and each speaker's time" (
-  seed: u64,
-  hertz: RumbleHertz,
-  peak: RumblePeak,
-  rumbles: [Bool; 3],
-  hiss: Bool,
-) {
-  sample_rate = [8000, 16_000, 44_100, 48_000, 96_000][Int(seed % 5)]
-
-  // The first and last seats speak for 15 frames each, only twice as loudly as the rumble.
-  turn = vowel(seed, 2400, F64(2 * peak))
-  tracks = List.filled_by(3, seat => {
-    voices = silence(4800)
-      + heard(turn, 0, [1.0, 0.1, 0.05][seat])
-      + silence(4800)
-      + heard(turn, 0, [0.05, 0.1, 1.0][seat])
-      + silence(1600)
-    size = 2 * sample_rate
-    own = seed ^ u64(seat)
-    rumble = signals.rumble(
-      own,
-      size,
-      F64(hertz) / F64(sample_rate),
-      if rumbles[seat] { F64(peak) } else { 0.0 },
-    )
-    room = mixed(rumble, signals.noise(~own, size, if hiss { 1 } else { 0 }))
-    mixed(List.filled_by(size, i => voices[i * 8000 / sample_rate]), room)
-  })
-
-  leads = speech_leads(
-    meeting_of(lengths_of(tracks), sample_rate),
-    Trims(),
-    100,
-    (from, to) => tracks.map(track => window(track, from, to - from)),
-  )
-
-  expect leads.chunks_by(lead => lead.is_pause).map(run => (run[0].is_pause, run.size))
-    == [(true, 30), (false, 15), (true, 30), (false, 15), (true, 10)]
-
-  // Where a voice dips below the rumble on a seat that overhears it, that seat may lead briefly.
-  expect leads[30..45].count(lead => lead.leader != 0) <= 5
-  expect leads[75..90].count(lead => lead.leader != 2) <= 5
 }

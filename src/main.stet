@@ -6,6 +6,7 @@ import system
 import tasks
 import ./archive
 import ./budget { Rate }
+import ./chooser { LeadRule }
 import ./container
 import ./encoder
 import ./export
@@ -61,7 +62,8 @@ fn encode(inputs: [Path], options: Encode, out: Path) {
   trims = trim.parse(options.trim)
   table = microphones.open(inputs)
   trims.check_tracks(table.meeting.tracks.size)
-  meeting = Meeting { ..table.meeting, marks_pauses: options.speech }
+  rule: LeadRule = if options.speech { :by_speech(trims) } else { :by_energy }
+  meeting = Meeting { ..table.meeting, marks_pauses: rule.finds_pauses() }
   leader_width = options.leader_bits else 1
   if not may_replace(out) { fail left_alone(out) }
 
@@ -70,7 +72,7 @@ fn encode(inputs: [Path], options: Encode, out: Path) {
       meeting,
       options.rate,
       leader_width,
-      trims,
+      rule,
       (from, to) => table.read(from, to),
       add,
     )

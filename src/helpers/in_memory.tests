@@ -1,11 +1,11 @@
 // Runs the encoder and the decoder on tracks in memory, for the other tests.
 import ../block { Block }
 import ../budget { Rate }
+import ../chooser { LeadRule }
 import ../decoder
 import ../encoder
 import ../meeting { Meeting, SampleRate }
 import ../player { Player }
-import ../trim { Trims }
 import ../voice { Width }
 import ./meetings { lengths_of, meeting_of }
 import ./signals { window }
@@ -16,10 +16,10 @@ pub type FewTracks = List<List<i16>> where 1 <= it.size <= 5
 pub fn lowest_rate(
   tracks: [List<i16>],
   sample_rate: SampleRate,
-  speech: Bool = false,
+  rule: LeadRule = :by_energy,
   leader_width: Width = 1,
 ) -> Rate {
-  meeting = Meeting { ..meeting_of(lengths_of(tracks), sample_rate), marks_pauses: speech }
+  meeting = as_stored(tracks, sample_rate, rule)
   _ = budget.frame_bytes(meeting, 1, leader_width) catch :needs_rate(rate) { return u32(rate) }
   1
 }
@@ -29,21 +29,25 @@ pub fn encoded(
   sample_rate: SampleRate,
   rate: Rate,
   batch_samples: Size = 1 << 20,
-  speech: Bool = false,
+  rule: LeadRule = :by_energy,
   leader_width: Width = 1,
 ) -> List<u8> {
   var file = List<u8>()
   encoder.encode(
-    Meeting { ..meeting_of(lengths_of(tracks), sample_rate), marks_pauses: speech },
+    as_stored(tracks, sample_rate, rule),
     rate,
     leader_width,
-    Trims(),
+    rule,
     (from, to) => tracks.map(track => window(track, from, to - from)),
     bytes => file.extend(bytes),
     batch_samples,
   )
 
   file
+}
+
+fn as_stored(tracks: [List<i16>], sample_rate: SampleRate, rule: LeadRule) -> Meeting {
+  Meeting { ..meeting_of(lengths_of(tracks), sample_rate), marks_pauses: rule.finds_pauses() }
 }
 
 pub fn blocks_of(file: [u8]) -> (Meeting, List<Block>) {
