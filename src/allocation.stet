@@ -15,6 +15,9 @@ import ./voice { Width }
 // once, and trying every pair among hundreds of tracks would be slower than playback.
 const max_sources = 8
 
+// The bits a sample that `--leader-bits` asks for.
+pub type LeaderBits = Int where 2 <= it <= voice.max_width
+
 // How a track will be stored, unless it gets more bits.
 type Choice = direct(Width, FrameSize) | copied(Echo)
 
@@ -28,17 +31,20 @@ data Bid { unexplained: Energy, width: Width, cost: Int }
 // and after each step.
 pub data Allocated { frame: Frame, spare: Size, history: ProofOnly<List<List<Choice>>> }
 
-// The leader gets at least `leader_width` bits for each sample, even if fewer would do as well.
+// The width that a frame's bits have to cover for its leader.
+pub fn least_leader_width(leader_bits: LeaderBits?) -> Width { leader_bits else 1 }
+
+// The leader gets any `leader_bits` that are asked for, even if fewer would do as well.
 pub fn allocate(
   tracks: [Excerpt],
   leader: Size,
   layout: Layout,
   bits: Size,
-  leader_width: Width = 1,
+  leader_bits: LeaderBits?,
 ) -> Allocated {
   require leader < tracks.size <= meeting.max_tracks
   proved require if tracks.get(leader) is some(leading) {
-    bits >= layout.fewest_bits(tracks.size, leading.size, leader_width)
+    bits >= layout.fewest_bits(tracks.size, leading.size, least_leader_width(leader_bits))
   }
 
   proved require tracks.size <= 1 << layout.index_bits
@@ -46,25 +52,25 @@ pub fn allocate(
   claim result.frame.layout == layout and not result.frame.is_pause
   claim layout.frame_bits(result.frame.roles) + result.spare == bits
   claim result.frame.leader == leader and result.frame.has_sizes(tracks.map(track => track.size))
-  claim result.frame.has_wide_leader(leader_width)
+  claim if leader_bits is some(asked) { result.frame.has_wide_leader(asked) }
 
   // The frame is reached by fair steps alone, and bits are left over only if no track can use them.
-  claim result.history.first() is some(first) and is_start(first, leader, leader_width)
+  claim result.history.first() is some(first) and is_start(first, leader, leader_bits)
   claim is_fair(result.history, tracks, layout, bits)
   claim result.history.last() is some(last) and last == choices_in(result.frame.roles)
   claim is_finished(choices_in(result.frame.roles), tracks, layout, result.spare)
 
   has_second_bit = bits >= layout.fewest_bits(tracks.size, tracks[leader].size, 2)
-  var (choices, seats) = start_with(leader, leader_width, tracks, has_second_bit)
+  var (choices, seats) = start_with(leader, leader_bits, tracks, has_second_bit)
   var spare: Size = bits - layout.head_bits() - choices.sum(choice => choice.bits(layout))
   spec var history = [choices][..]
   loop {
     // The seats' figures stay true, so the best bid is a fair step.
     invariant are_up_to_date(seats, choices, tracks) and is_fair(history, tracks, layout, bits)
     invariant history.size > 0
-      and is_start(history[0], leader, leader_width)
+      and is_start(history[0], leader, leader_bits)
       and history[history.size - 1] == choices
-    invariant choices[leader] is :direct(width, _) and width >= leader_width
+    invariant choices[leader] is :direct(width, _) and width >= least_leader_width(leader_bits)
     invariant bits_of(choices, layout) + spare == bits
 
     (winner, bid) = next_in_line(choices, seats, tracks, layout, spare) else break
@@ -181,25 +187,23 @@ fn Choice.bits(self, layout: Layout) -> Size {
   }
 }
 
-// One bit has only one size of step, so the leader gets a second before any bits count as spare.
 fn start_with(
   leader: TrackIndex,
-  leader_width: Width,
+  leader_bits: LeaderBits?,
   tracks: [Excerpt],
   has_second_bit: Bool,
 ) -> (List<Choice>, List<Seat>) {
   require leader < tracks.size
-  claim are_up_to_date(result.1, result.0, tracks) and is_start(result.0, leader, leader_width)
+  claim are_up_to_date(result.1, result.0, tracks) and is_start(result.0, leader, leader_bits)
 
   var choices = List<Choice>(), seats = List<Seat>()
   for i, track in tracks {
-    invariant choices.size == seats.size == i and is_start(choices, leader, leader_width)
+    invariant choices.size == seats.size == i and is_start(choices, leader, leader_bits)
     invariant every j, seat in seats { seat.is_up_to_date(j, choices[j], tracks) }
 
     if i == leader {
       ladder = ladder_of(i, tracks)
-      earns_second_bit = has_second_bit and ladder.unexplained_at(2) < ladder.unexplained_at(1)
-      width = if leader_width == 1 and earns_second_bit { 2 } else { leader_width }
+      width = leader_bits else unasked_width(ladder, has_second_bit)
       choices.push(:direct(width, track.size))
       seats.push(Seat { unexplained: ladder.unexplained_at(width), ladder })
     } else {
@@ -210,6 +214,12 @@ fn start_with(
   }
 
   (choices, seats)
+}
+
+// The leader's first width if none was asked for. One bit has only one size of step, so it gets a
+// second before any bits count as spare.
+fn unasked_width(ladder: Ladder, has_second_bit: Bool) -> Width {
+  if has_second_bit and ladder.unexplained_at(2) < ladder.unexplained_at(1) { 2 } else { 1 }
 }
 
 // A track that has no ladder yet bids as little as it possibly could, so it never loses its turn.

@@ -30,7 +30,7 @@ fn widths(roles: [Role]) -> List<Int> {
 }
 
 test "with one speaker, the leader gets all the bits" {
-  roles = allocate(excerpts(table_with(0.0)), 0, layout, fewest + 4 * size).frame.roles
+  roles = allocate(excerpts(table_with(0.0)), 0, layout, fewest + 4 * size, none).frame.roles
   expect widths(roles) == [5, 0, 0, 0]
   expect roles[1] == :copied(Echo { source: 0, delay: 4, gain: 128 })
 }
@@ -38,7 +38,7 @@ test "with one speaker, the leader gets all the bits" {
 test "a second speaker earns bits, and the seat beside them copies them" {
   microphones = table_with(7000.0)
   tracks = excerpts(microphones)
-  roles = allocate(tracks, 0, layout, fewest + 4 * size).frame.roles
+  roles = allocate(tracks, 0, layout, fewest + 4 * size, none).frame.roles
 
   // The first voice is the harder one to guess, so it gets the fourth bit.
   ladders = tracks.map(track => Ladder(track.with_lead_in()))
@@ -50,34 +50,37 @@ test "a second speaker earns bits, and the seat beside them copies them" {
 
 test "a murmur earns bits only after the leader is well explained" {
   microphones = table_with(100.0)
-  expect widths(allocate(excerpts(microphones), 0, layout, fewest + 4 * size).frame.roles)[2] == 0
-  expect widths(allocate(excerpts(microphones), 0, layout, fewest + 9 * size).frame.roles)[2] > 0
+  expect widths(allocate(excerpts(microphones), 0, layout, fewest + 4 * size, none).frame.roles)[2]
+    == 0
+  expect widths(allocate(excerpts(microphones), 0, layout, fewest + 9 * size, none).frame.roles)[2]
+    > 0
 }
 
 test "the leader's second bit comes before a second speaker's first" {
   microphones = table_with(7000.0)
-  expect widths(allocate(excerpts(microphones), 0, layout, fewest + 99).frame.roles) == [1, 0, 0, 0]
-  expect widths(allocate(excerpts(microphones), 0, layout, fewest + 199).frame.roles)
+  expect widths(allocate(excerpts(microphones), 0, layout, fewest + 99, none).frame.roles)
+    == [1, 0, 0, 0]
+  expect widths(allocate(excerpts(microphones), 0, layout, fewest + 199, none).frame.roles)
     == [2, 0, 0, 0]
 }
 
 test "silence takes no spare bits" {
   microphones = List.filled(4, signals.silence(reach + size))
-  expect allocate(excerpts(microphones), 3, layout, fewest + 5000).spare == 5000
+  expect allocate(excerpts(microphones), 3, layout, fewest + 5000, none).spare == 5000
 }
 
 test "the width that's asked for the leader comes first, so a second speaker may stay a copy" {
   microphones = table_with(7000.0)
   tracks = excerpts(microphones)
-  expect widths(allocate(tracks, 0, layout, fewest + 4 * size, leader_width: 5).frame.roles)
+  expect widths(allocate(tracks, 0, layout, fewest + 4 * size, leader_bits: 5).frame.roles)
     == [5, 0, 0, 0]
-  expect widths(allocate(tracks, 0, layout, fewest + 6 * size, leader_width: 5).frame.roles)
+  expect widths(allocate(tracks, 0, layout, fewest + 6 * size, leader_bits: 5).frame.roles)
     == [5, 0, 1, 0]
 }
 
 test "the leader may earn more than the width that's asked for" {
   microphones = table_with(0.0)
-  allocated = allocate(excerpts(microphones), 0, layout, fewest + 6 * size, leader_width: 5)
+  allocated = allocate(excerpts(microphones), 0, layout, fewest + 6 * size, leader_bits: 5)
   expect widths(allocated.frame.roles) == [7, 0, 0, 0]
 }
 
@@ -146,7 +149,7 @@ test "it matches a plain model, and writes the bits that it counted" (
   leader: SeatIndex,
 ) {
   microphones = table_with(F64(peak), seed)
-  allocated = allocate(excerpts(microphones), leader, layout, fewest + spare)
+  allocated = allocate(excerpts(microphones), leader, layout, fewest + spare, none)
   expect widths(allocated.frame.roles)
     == model_widths(excerpts(microphones), leader, fewest + spare)
 
@@ -163,11 +166,12 @@ fn stored_as_modeled(
   tracks: [Microphone],
   leader: Size,
   spare: Size,
-  leader_bits: Width? = none,
+  leader_bits: LeaderBits? = none,
 ) -> List<Stored> {
   width = leader_bits else 1
   bits = plain.bits_of(List.filled_by(tracks.size, i => width * Int(i == leader)), tracks) + spare
-  allocated = allocate(tracks.map(track => track.excerpt()), leader, small_layout, bits, width)
+  allocated =
+    allocate(tracks.map(track => track.excerpt()), leader, small_layout, bits, leader_bits)
   stored = allocated.frame.roles.map(role => match role {
     :direct(direct) => Stored.direct(direct.tuning.width)
     :copied(copied) => Stored.copied(copied)

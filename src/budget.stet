@@ -25,7 +25,7 @@ pub spec fn fits(bytes: Int, meeting: Meeting, rate: Int) -> Bool {
 }
 
 // Each frame has to pay for at least `leader_width` bits for each of its leader's samples.
-pub fn frame_bytes(meeting: Meeting, rate: Rate, leader_width: Width = 1) -> Size {
+pub fn frame_bytes(meeting: Meeting, rate: Rate, leader_width: Width) -> Size {
   // If no frame takes more than this, the file fits the rate. With a byte more for each, it
   // wouldn't.
   claim if succeeds {

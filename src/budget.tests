@@ -3,7 +3,8 @@ import ./meeting { Length }
 
 test "a second at 64 kbit/s, worked by hand" {
   // Of 8,000 bytes, the signature, the header and three chunks' wrapping take 8 + 19 + 24.
-  expect frame_bytes(meeting_of([16_000; 4], 16_000, ["a", "b", "c", "d"]), 64) == (8000 - 51) / 50
+  expect frame_bytes(meeting_of([16_000; 4], 16_000, ["a", "b", "c", "d"]), 64, leader_width: 1)
+    == (8000 - 51) / 50
 }
 
 test "a refusal names the lowest rate that works" {
@@ -16,9 +17,9 @@ test "a refusal names the lowest rate that works" {
 }
 
 test "the highest rate and the longest meeting don't overflow" {
-  expect frame_bytes(meeting_of([1 << 40], 1000), u32.max_value()) > 10_000_000_000
+  expect frame_bytes(meeting_of([1 << 40], 1000), u32.max_value(), leader_width: 1) > 10_000_000_000
 }
 
 test "no rate fits a meeting of no length" {
-  expect frame_bytes(meeting_of([0, 0], 8000), u32.max_value()) fails :no_samples
+  expect frame_bytes(meeting_of([0, 0], 8000), u32.max_value(), leader_width: 1) fails :no_samples
 }

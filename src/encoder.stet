@@ -1,7 +1,7 @@
 // Compresses a meeting, a batch of blocks at a time, so that memory hardly grows with its length.
 import parallel
 import cursor/low_bits
-import ./allocation
+import ./allocation { LeaderBits, least_leader_width }
 import ./batch { Batch, read_batch }
 import ./block { Block }
 import ./budget { Rate }
@@ -11,7 +11,6 @@ import ./field
 import ./frame { Frame, Layout }
 import ./leader { Lead }
 import ./meeting { Meeting }
-import ./voice { Width }
 
 // A batch has at least this many blocks, to keep a few cores busy.
 const min_batch_blocks = 4
@@ -19,12 +18,12 @@ const min_batch_blocks = 4
 data CodedBlock { span: Span, body: List<u8>, frames: ProofOnly<List<Frame>> }
 
 // `read(from, to)` returns those samples of each track, with zeros for any that are before its
-// start or after its end. The file's bytes are passed to `add`. Leaders get at least
-// `leader_width` bits for each sample, and a rate that can't pay for that is refused.
+// start or after its end. The file's bytes are passed to `add`. A rate is refused if it can't pay
+// for a leader in every frame, with any `leader_bits` that are asked for.
 pub fn encode<E>(
   meeting: Meeting,
   rate: Rate,
-  leader_width: Width,
+  leader_bits: LeaderBits?,
   rule: LeadRule,
   read: fn(Int, Int) -> List<List<i16>> fails E,
   add: fn([u8]) fails E,
@@ -41,10 +40,10 @@ pub fn encode<E>(
 
   // As the decoder reads them, no leader has fewer bits than were asked for.
   claim before add_block(coded, _, _) {
-    have_wide_leaders(block.parse(coded.body, meeting, coded.span).frames, leader_width)
+    have_wide_leaders(block.parse(coded.body, meeting, coded.span).frames, leader_bits)
   }
 
-  frame_bytes = budget.frame_bytes(meeting, rate, leader_width)
+  frame_bytes = budget.frame_bytes(meeting, rate, least_leader_width(leader_bits))
   frame_size = meeting.frame_size()
   blocks = max(batch_samples / (meeting.tracks.size * block_frames * frame_size), min_batch_blocks)
   var leaders = Chooser(rule, meeting, blocks * block_frames, read), chain = Chain()
@@ -61,7 +60,7 @@ pub fn encode<E>(
         meeting,
         part,
         leads[part.first - span.first..part.end - span.first],
-        leader_width,
+        leader_bits,
         frame_bytes,
       )
     })
@@ -107,11 +106,11 @@ fn encode_block(
   meeting: Meeting,
   span: Span,
   leads: [Lead],
-  leader_width: Width,
+  leader_bits: LeaderBits?,
   frame_bytes: Size,
 ) -> CodedBlock {
-  proved require 8 * frame_bytes
-    >= Layout(meeting).fewest_bits(meeting.tracks.size, meeting.frame_size(), leader_width)
+  proved require 8 * frame_bytes >= Layout(meeting)
+    .fewest_bits(meeting.tracks.size, meeting.frame_size(), least_leader_width(leader_bits))
   require leads.size == span.end - span.first
   claim result.span == span
 
@@ -119,7 +118,7 @@ fn encode_block(
   claim block.parse(result.body, meeting, span).frames == result.frames
 
   claim result.frames.size == leads.size and have_leads(result.frames, leads)
-  claim have_wide_leaders(result.frames, leader_width)
+  claim have_wide_leaders(result.frames, leader_bits)
 
   // A block never takes more than its frames' share.
   claim result.body.size <= (span.end - span.first) * frame_bytes
@@ -134,12 +133,12 @@ fn encode_block(
       frame.layout == layout and frame.has_sizes(meeting.sizes_in(span.first + offset))
     }
 
-    invariant have_leads(frames, leads) and have_wide_leaders(frames, leader_width)
+    invariant have_leads(frames, leads) and have_wide_leaders(frames, leader_bits)
 
     lead = leads[number - span.first]
     bits = spare + 8 * frame_bytes
     var allocated =
-      allocation.allocate(batch.excerpts(meeting, number), lead.leader, layout, bits, leader_width)
+      allocation.allocate(batch.excerpts(meeting, number), lead.leader, layout, bits, leader_bits)
     if lead.is_pause { allocated.frame.mark_as_pause() }
     allocated.frame.write(edit out)
     spec frames += [allocated.frame]
@@ -160,6 +159,8 @@ spec fn have_leads(frames: [Frame], leads: [Lead]) -> Bool {
   }
 }
 
-spec fn have_wide_leaders(frames: [Frame], width: Width) -> Bool {
-  every frame in frames { frame.has_wide_leader(width) }
+spec fn have_wide_leaders(frames: [Frame], leader_bits: LeaderBits?) -> Bool {
+  every frame in frames {
+    if leader_bits is some(asked) { frame.has_wide_leader(asked) }
+  }
 }

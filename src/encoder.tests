@@ -28,30 +28,31 @@ fn leads_of(file: [u8]) -> List<Lead> {
 
 test "wider leaders are the same leaders, and still fit the rate" (
   tracks: FewTracks,
-  leader_width: Width,
+  leader_bits: LeaderBits?,
   extra: u8,
 ) {
   length = tracks.map(track => track.size).max() else panic("there is a track")
   if length == 0 {
-    expect encoded(tracks, 1000, 64, leader_width: leader_width) fails :no_samples
+    expect encoded(tracks, 1000, 64, leader_bits: leader_bits) fails :no_samples
     return
   }
 
   rule = each(rules)
-  lowest = lowest_rate(tracks, 1000, rule, leader_width)
+  lowest = lowest_rate(tracks, 1000, rule, leader_bits)
   for rate in [lowest, lowest + extra] {
-    file = encoded(tracks, 1000, rate, rule: rule, leader_width: leader_width)
+    file = encoded(tracks, 1000, rate, rule: rule, leader_bits: leader_bits)
     expect 8 * file.size <= rate * length
     expect leads_of(file) == leads_of(encoded(tracks, 1000, rate, rule: rule))
     for frame in frames_of(file) {
-      expect frame.roles[frame.leader] is :direct(direct) and direct.tuning.width >= leader_width
+      expect frame.roles[frame.leader] is :direct(direct)
+        and direct.tuning.width >= (leader_bits else 1)
     }
   }
 }
 
 test "silence comes back silent, however wide its leader is" {
   tracks = [silence(each(0, 7, 50)), silence(50)]
-  expect decoded(encoded(tracks, 1000, 64, leader_width: each(2..=16))) == tracks
+  expect decoded(encoded(tracks, 1000, 64, leader_bits: each(2..=16))) == tracks
 }
 
 test "sound that could use more bits gets nearly all of the rate, and no more" {

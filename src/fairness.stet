@@ -2,12 +2,13 @@
 // out from its samples, and knows nothing of seats, bids or which ladders have been made.
 part of allocation
 
-// The leader has just the width that was asked for, though one bit may become two. Every other
-// track is a copy of it.
-spec fn is_start(choices: [Choice], leader: Int, leader_width: Width) -> Bool {
+// The leader has just the width that was asked for, or else one or two bits. Every other track is a
+// copy of it.
+spec fn is_start(choices: [Choice], leader: Int, leader_bits: LeaderBits?) -> Bool {
   every i, choice in choices {
     match choice {
-      :direct(width, _) => i == leader and leader_width <= width <= max(leader_width, 2)
+      :direct(width, _) => i == leader
+        and if leader_bits is some(asked) { width == asked } else { 1 <= width <= 2 }
       :copied(copied) => i != leader and copied.source == leader
     }
   }

@@ -4,6 +4,7 @@ import io
 import sockets
 import system
 import tasks
+import ./allocation { LeaderBits }
 import ./archive
 import ./budget { Rate }
 import ./chooser { LeadRule }
@@ -16,7 +17,6 @@ import ./microphones
 import ./talk
 import ./timeline { Timeline }
 import ./trim { BadTrim }
-import ./voice
 
 // Compresses a table of microphones by following whoever is speaking.
 data Options { command: Command }
@@ -28,7 +28,6 @@ type Command =
   | talk(file: cli.File)            // print how long each seat spoke, and in how many turns, as CSV
 
 type Files = List<cli.File> where it.size > 0
-type LeaderBits = Int where 2 <= it <= voice.max_width
 
 data Encode {
   rate: Rate,        // the most that the whole file may take, in kbit/s
@@ -64,14 +63,13 @@ fn encode(inputs: [Path], options: Encode, out: Path) {
   trims.check_tracks(table.meeting.tracks.size)
   rule: LeadRule = if options.speech { :by_speech(trims) } else { :by_energy }
   meeting = Meeting { ..table.meeting, marks_pauses: rule.finds_pauses() }
-  leader_width = options.leader_bits else 1
   if not may_replace(out) { fail left_alone(out) }
 
   io.save_with(out, add => {
     encoder.encode(
       meeting,
       options.rate,
-      leader_width,
+      options.leader_bits,
       rule,
       (from, to) => table.read(from, to),
       add,

@@ -1,4 +1,5 @@
 // Runs the encoder and the decoder on tracks in memory, for the other tests.
+import ../allocation { LeaderBits, least_leader_width }
 import ../block { Block }
 import ../budget { Rate }
 import ../chooser { LeadRule }
@@ -6,7 +7,6 @@ import ../decoder
 import ../encoder
 import ../meeting { Meeting, SampleRate }
 import ../player { Player }
-import ../voice { Width }
 import ./meetings { lengths_of, meeting_of }
 import ./signals { window }
 
@@ -17,9 +17,10 @@ pub fn lowest_rate(
   tracks: [List<i16>],
   sample_rate: SampleRate,
   rule: LeadRule = :by_energy,
-  leader_width: Width = 1,
+  leader_bits: LeaderBits? = none,
 ) -> Rate {
   meeting = as_stored(tracks, sample_rate, rule)
+  leader_width = least_leader_width(leader_bits)
   _ = budget.frame_bytes(meeting, 1, leader_width) catch :needs_rate(rate) { return u32(rate) }
   1
 }
@@ -30,13 +31,13 @@ pub fn encoded(
   rate: Rate,
   batch_samples: Size = 1 << 20,
   rule: LeadRule = :by_energy,
-  leader_width: Width = 1,
+  leader_bits: LeaderBits? = none,
 ) -> List<u8> {
   var file = List<u8>()
   encoder.encode(
     as_stored(tracks, sample_rate, rule),
     rate,
-    leader_width,
+    leader_bits,
     rule,
     (from, to) => tracks.map(track => window(track, from, to - from)),
     bytes => file.extend(bytes),
