@@ -1,5 +1,5 @@
 // Runs the real main on a simulated machine. Each command has its tests in commands/.
-import server/scenarios { CommandResult, read_file_bytes, run_command, write_file }
+import server/scenarios { CommandResult, main_host, read_file_bytes, run_command, write_file }
 import ./helpers/tables { Table }
 
 pub fn with_machine(scene: fn()) { scenarios.run(main, autostart: false, scene) }
@@ -22,6 +22,12 @@ pub fn run_encode(table: Table, options: Str) -> CommandResult {
 pub fn encoded(table: Table, options: Str) -> List<u8> {
   expect run_encode(table, options) == CommandResult {}
   read_file_bytes("m") else panic("it was written")
+}
+
+pub fn files_in(folder: Str) -> List<Text> {
+  var names = List<Text>()
+  main_host().edit_disk(disk => { names = disk.files.keys() })
+  names.filter_map(name => name.cut_text("{folder}/").1.map(rest => "{rest}")).sorted()
 }
 
 pub fn refusal(message: Str) -> CommandResult {

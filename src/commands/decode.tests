@@ -1,29 +1,22 @@
 // `huddle decode`.
 import server/scenarios {
-  CommandResult, check_all_or_nothing, check_concurrent, main_host, read_file, read_file_bytes,
-  run_command, write_file,
+  CommandResult, check_all_or_nothing, check_concurrent, read_file, read_file_bytes, run_command,
+  write_file,
 }
 import ../container
 import ../helpers/in_memory
 import ../helpers/meetings { lengths_of, meeting_of }
 import ../helpers/tables { conversation }
 import ../helpers/wavs { mono_file }
-import ../main { encoded, refusal, with_table }
+import ../main { encoded, files_in, refusal, with_table }
 
 with scenarios
-
-// The files in the folder that the tests decode into.
-fn exported() -> List<Text> {
-  var names = List<Text>()
-  main_host().edit_disk(disk => { names = disk.files.keys() })
-  names.filter_map(name => name.cut_text("out/").1.map(rest => "{rest}")).sorted()
-}
 
 test "decode exports each track and the timeline" {
   with_table(conversation(), table => {
     file = encoded(table, "-r 12")
     expect run_command("decode m -o out") == CommandResult {}
-    expect exported() == ["1-anna.wav", "2-bo.wav", "timeline.csv"]
+    expect files_in("out") == ["1-anna.wav", "2-bo.wav", "timeline.csv"]
     expect read_file("out/timeline.csv")
       == "start,end,track,name\n0.000,0.300,1,anna\n0.300,0.610,2,bo\n"
 
@@ -43,7 +36,7 @@ test "decode exports nothing from a damaged file" {
     expect run_command("decode cut.huddle -o out") == refusal(`"cut.huddle": it's cut short`)
     expect run_command("decode bad.huddle -o out")
       == refusal(`"bad.huddle": it's damaged: a size or a checksum is wrong`)
-    expect exported() == []
+    expect files_in("out") == []
   })
 }
 
@@ -54,7 +47,7 @@ test "decode exports nothing from a forged frame, even if its checksum is right"
     write_file("forged", header + chain.wrap([0, 0, 0, 0]))  // Both tracks are copies.
     expect run_command("decode forged -o out")
       == refusal(`"forged": it's damaged: a frame's leader isn't coded directly`)
-    expect exported() == []
+    expect files_in("out") == []
   })
 }
 
@@ -64,7 +57,7 @@ test "decode replaces nothing" {
     original = table.recording(each(0, 1))
     write_file("out/2-bo.wav", original)
     expect run_command("decode m -o out") == refusal(`"out/2-bo.wav": it already exists`)
-    expect exported() == ["2-bo.wav"] and read_file_bytes("out/2-bo.wav") == original
+    expect files_in("out") == ["2-bo.wav"] and read_file_bytes("out/2-bo.wav") == original
   })
 }
 
@@ -99,7 +92,7 @@ test "decode clears away what a killed decode of another file left" {
     _ = encoded(table, "-r 12")
     write_file("out/huddle-unfinished/1-cy.wav.unfinished", "RIFF")
     expect run_command("decode m -o out") == CommandResult {}
-    expect exported() == ["1-anna.wav", "2-bo.wav", "timeline.csv"]
+    expect files_in("out") == ["1-anna.wav", "2-bo.wav", "timeline.csv"]
   })
 }
 

@@ -86,12 +86,12 @@ pub fn snr(original: [i16], decoded: [i16]) -> F64 {
 
 fn clipped(value: F64) -> i16 { i16(value.round().to_int_clamped(-32768, 32767)) }
 
-// A frame of this size for each height. Its samples are an offset plus and minus that by turns.
-pub fn buzz(heights: [Int], frame_size: Size) -> List<i16> {
+// A frame of this size for each height. Its samples are the offset plus and minus that by turns.
+pub fn buzz(heights: [Int], frame_size: Size, offset: Int = 12_352) -> List<i16> {
   heights.flat_map(
     height => List.filled_by(
       frame_size,
-      i => i16(12_352 + if i % 2 == 0 { height } else { -height }),
+      i => i16(offset + if i % 2 == 0 { height } else { -height }),
     )
   )
 }
