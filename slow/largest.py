@@ -4,10 +4,10 @@ import sys
 from pathlib import Path
 
 sys.path.insert(0, str(Path(__file__).resolve().parents[1] / "test"))
-from round_trip import check_long_meeting, check_most_tracks, record
+from workloads import check_long_meeting, check_most_tracks
 
 for options in [], ["--speech"], ["--speech", "--leader-bits=5"]:
-    check_long_meeting(record(48000), 60, *options)
+    check_long_meeting(60, *options)
 
     # The search for delays is at its slowest just under 32 kHz.
     for tracks, sample_rate in (255, 31_999), (255, 48_000), (32, 384_000):

@@ -7,7 +7,7 @@ from fractions import Fraction
 from itertools import groupby
 from pathlib import Path
 
-from round_trip import huddle, read_wav, write_all
+from harness import huddle, read_wav, write_all
 
 
 def energy(samples):

@@ -3,10 +3,14 @@
 import os
 import struct
 import subprocess
+import sys
 from array import array
 from pathlib import Path
 
-from round_trip import huddle, record
+from harness import huddle
+
+sys.path.insert(0, str(Path(__file__).resolve().parents[1] / "demo"))
+from make_meeting import record
 
 TAG = b"ID3\3\0\0\0\0\0\20TIT2\0\0\0\6\0\0\0hello"
 UNSTATED = 0xFFFFFFFF
