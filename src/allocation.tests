@@ -1,7 +1,7 @@
 import random
 import cursor/low_bits
-import ./plain_allocation as plain { Microphone, Stored }
 import ./helpers/signals { heard, mixed, vowel }
+import ./plain_allocation as plain { Microphone, Stored }
 
 const reach = 20
 const size = 100

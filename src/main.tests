@@ -19,7 +19,7 @@ pub fn run_encode(table: Table, options: Str) -> CommandResult {
 }
 
 // The same, where it has to succeed. It returns the bytes of "m".
-pub fn encoded(table: Table, options: Str) -> List<u8> {
+pub fn expect_encoded(table: Table, options: Str) -> List<u8> {
   expect run_encode(table, options) == CommandResult {}
   read_file_bytes("m") else panic("it was written")
 }

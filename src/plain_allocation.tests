@@ -3,8 +3,8 @@
 // right answer: the tuning to try at each width, and which of several equally good delays to use.
 import ./echo { Echo }
 import ./excerpt { Excerpt }
-import ./ladder { Ladder }
 import ./helpers/signals { energy, silence, squared_error }
+import ./ladder { Ladder }
 import ./voice { Tuning, Voice, Width }
 
 pub const reach = 16

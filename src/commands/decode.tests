@@ -8,13 +8,13 @@ import ../helpers/in_memory
 import ../helpers/meetings { lengths_of, meeting_of }
 import ../helpers/tables { conversation }
 import ../helpers/wavs { mono_file }
-import ../main { encoded, files_in, refusal, with_table }
+import ../main { expect_encoded, files_in, refusal, with_table }
 
 with scenarios
 
 test "decode exports each track and the timeline" {
   with_table(conversation(), table => {
-    file = encoded(table, "-r 12")
+    file = expect_encoded(table, "-r 12")
     expect run_command("decode m -o out") == CommandResult {}
     expect files_in("out") == ["1-anna.wav", "2-bo.wav", "timeline.csv"]
     expect read_file("out/timeline.csv")
@@ -28,7 +28,7 @@ test "decode exports each track and the timeline" {
 
 test "decode exports nothing from a damaged file" {
   with_table(conversation(), table => {
-    var file = encoded(table, "-r 12")
+    var file = expect_encoded(table, "-r 12")
     write_file("cut.huddle", file[..file.size - 1])
     file[file.size - 9] ^= 4
     write_file("bad.huddle", file)
@@ -53,7 +53,7 @@ test "decode exports nothing from a forged frame, even if its checksum is right"
 
 test "decode replaces nothing" {
   with_table(conversation(), table => {
-    _ = encoded(table, "-r 12")
+    _ = expect_encoded(table, "-r 12")
     original = table.recording(each(0, 1))
     write_file("out/2-bo.wav", original)
     expect run_command("decode m -o out") == refusal(`"out/2-bo.wav": it already exists`)
@@ -63,7 +63,7 @@ test "decode replaces nothing" {
 
 test "a decode that fails keeps its input, even in the staging folder" {
   with_table(conversation(), table => {
-    file = encoded(table, "-r 12")
+    file = expect_encoded(table, "-r 12")
     cut = file[..100]
     write_file("out/huddle-unfinished/m", cut)
     expect run_command("decode out/huddle-unfinished/m -o out")
@@ -74,7 +74,7 @@ test "a decode that fails keeps its input, even in the staging folder" {
 
 test "no run costs a recording, wherever it's kept and however the run ends" {
   with_table(conversation(), table => {
-    file = encoded(table, "-r 12")
+    file = expect_encoded(table, "-r 12")
     write_file("cut", file[..100])
     folder = each("out", "out/huddle-unfinished", "out/huddle-unfinished/monday")
     path = "{folder}/{each("mine.wav", "1-anna.wav", "timeline.csv", "huddle-unfinished")}"
@@ -89,7 +89,7 @@ test "no run costs a recording, wherever it's kept and however the run ends" {
 
 test "decode clears away what a killed decode of another file left" {
   with_table(conversation(), table => {
-    _ = encoded(table, "-r 12")
+    _ = expect_encoded(table, "-r 12")
     write_file("out/huddle-unfinished/1-cy.wav.unfinished", "RIFF")
     expect run_command("decode m -o out") == CommandResult {}
     expect files_in("out") == ["1-anna.wav", "2-bo.wav", "timeline.csv"]
@@ -98,7 +98,7 @@ test "decode clears away what a killed decode of another file left" {
 
 test "two decodes into one folder take turns" {
   with_table(conversation(), table => {
-    _ = encoded(table, "-r 12")
+    _ = expect_encoded(table, "-r 12")
     expect run_command("encode bo.wav -r 9 -o other") == CommandResult {}
     check_concurrent("decode m -o out", "decode other -o out")
   })
@@ -106,7 +106,7 @@ test "two decodes into one folder take turns" {
 
 test "whatever fails, decode can be run again" {
   with_table(conversation(), table => {
-    _ = encoded(table, "-r 12")
+    _ = expect_encoded(table, "-r 12")
     check_all_or_nothing("decode m -o out", reads: ["--help"])
   })
 }

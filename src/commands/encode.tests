@@ -10,13 +10,13 @@ import ../helpers/in_memory
 import ../helpers/signals { vowel }
 import ../helpers/tables { conversation, trial }
 import ../helpers/wavs { mono_file }
-import ../main { encoded, refusal, run_encode, with_table }
+import ../main { expect_encoded, refusal, run_encode, with_table }
 
 with scenarios
 
 test "encode writes a file that fits the rate" {
   with_table(conversation(), table => {
-    file = encoded(table, "-r 12")
+    file = expect_encoded(table, "-r 12")
     expect 8 * file.size <= 12 * 610
     expect in_memory.blocks_of(file).0.tracks.map(track => "{track.name} {track.length}")
       == ["anna 555", "bo 610"]
@@ -29,7 +29,7 @@ test "a plain encoding has the bytes that it always had" {
   with_table(trial(), table => {
     (rate, size, checksum) =
       each((9, 9170, 0x6e2e_3f8e), (24, 24_301, 0xccad_03a4), (60, 27_645, 0x5355_212e))
-    file = encoded(table, "--rate {rate}")
+    file = expect_encoded(table, "--rate {rate}")
     expect file.size == size and crc.crc32(0, file) == checksum
   })
 }

@@ -1,13 +1,13 @@
 // `huddle encode --leader-bits`.
 import server/scenarios { CommandResult, read_file, read_file_bytes, run_command }
 import ../helpers/tables { sale, trial }
-import ../main { encoded, refusal, run_encode, talk_time, with_table }
+import ../main { expect_encoded, refusal, run_encode, talk_time, with_table }
 
 with scenarios
 
 test "--leader-bits pays the leader first, even in silence" {
   with_table(sale(), table => {
-    _ = encoded(table, "--rate 15 --leader-bits 8")
+    _ = expect_encoded(table, "--rate 15 --leader-bits 8")
     listed = run_command("inspect m")
     expect listed.exit_code == 0
     expect listed.stdout == """
@@ -35,7 +35,7 @@ test "--leader-bits pays the leader first, even in silence" {
 
 test "--leader-bits holds in pauses, and what's left is shared" {
   with_table(sale(), table => {
-    _ = encoded(table, "--rate 100 --speech --leader-bits 16")
+    _ = expect_encoded(table, "--rate 100 --speech --leader-bits 16")
     listed = run_command("inspect m")
     expect listed.exit_code == 0
     expect listed.stdout == """
@@ -66,11 +66,11 @@ test "--leader-bits holds in pauses, and what's left is shared" {
 test "--leader-bits changes neither the timeline nor talk time" {
   with_table(trial(), table => {
     options = each("--rate 24", "--rate 24 --speech", "--rate 24 --speech --trim 2=-6")
-    _ = encoded(table, options)
+    _ = expect_encoded(table, options)
     expect run_command("decode m -o without") == CommandResult {}
     talk_without = run_command("talk m")
 
-    _ = encoded(table, "{options} --leader-bits {each(2, 16)}")
+    _ = expect_encoded(table, "{options} --leader-bits {each(2, 16)}")
     expect run_command("decode m -o with") == CommandResult {}
     expect read_file("with/timeline.csv") == read_file("without/timeline.csv")
     expect run_command("talk m") == talk_without
@@ -83,7 +83,7 @@ test "a rate that can't pay for --leader-bits is refused, and an earlier file is
     expect run_encode(table, "--rate 14 --leader-bits 8") == too_low
     expect read_file_bytes("m") is none
 
-    earlier = encoded(table, "--rate 14")
+    earlier = expect_encoded(table, "--rate 14")
     expect run_encode(table, "--rate 14 --leader-bits 8") == too_low
     expect read_file_bytes("m") == earlier
   })

@@ -7,13 +7,13 @@ import ../helpers/in_memory
 import ../helpers/signals { mixed, silence, vowel }
 import ../helpers/tables { conversation, trial }
 import ../helpers/wavs { mono_file }
-import ../main { encoded, run_encode, talk_time, with_machine, with_table }
+import ../main { expect_encoded, run_encode, talk_time, with_machine, with_table }
 
 with scenarios
 
 test "with --speech, the fan never leads and pauses aren't talk" {
   with_table(trial(), table => {
-    _ = encoded(table, "--rate 24 --speech")
+    _ = expect_encoded(table, "--rate 24 --speech")
     expect run_command("talk m") == talk_time([
       "1,anna,0.000,0,0,0.000", "2,bo,4.320,100,2,3.420", "3,cy,0.000,0,0,0.000", "0,,3.860,,,",
     ])
@@ -34,7 +34,7 @@ test "a rumble isn't talk, though a voice that's no louder is" {
 
 test "the timeline has a row for each pause, where inspect still shows a leader" {
   with_table(trial(), table => {
-    _ = encoded(table, "--rate 24 --speech")
+    _ = expect_encoded(table, "--rate 24 --speech")
     expect run_command("decode m -o out") == CommandResult {}
     expect read_file("out/timeline.csv") == """
       start,end,track,name
@@ -62,7 +62,7 @@ test "with --speech, a meeting with no low sounds encodes to known bytes" {
       ("--rate 60 --trim 2=-6", 27_701, 0x4d15_1ddd),
     )
 
-    file = encoded(table, "--speech {options}")
+    file = expect_encoded(table, "--speech {options}")
     expect file.size == size and crc.crc32(0, file) == checksum
   })
 }
@@ -76,7 +76,7 @@ test "whatever fails in either of its two readings, --speech leaves a whole file
 
 test "a trim gives the lead back from a microphone that's turned up" {
   with_table(trial(), table => {
-    _ = encoded(table, "--rate 24 --speech --trim 2=-6")
+    _ = expect_encoded(table, "--rate 24 --speech --trim 2=-6")
     expect run_command("talk m") == talk_time([
       "1,anna,3.240,75,2,3.420", "2,bo,1.080,25,1,0.800", "3,cy,0.000,0,0,0.000", "0,,3.860,,,",
     ])
@@ -86,7 +86,7 @@ test "a trim gives the lead back from a microphone that's turned up" {
 // At a lower rate, a trim that lets a quiet microphone lead can make its copies quieter.
 test "with bits to spare, trimmed tracks come back exactly" {
   with_table(conversation(), table => {
-    file = encoded(table, "-r 999 --speech --trim 1=40,2=-40")
+    file = expect_encoded(table, "-r 999 --speech --trim 1=40,2=-40")
     expect in_memory.decoded(file) == table.tracks
   })
 }
