@@ -101,7 +101,7 @@ Refusing a file that has gigabytes of zeros in place of its chunks takes minutes
 
 ## What's proved
 
-NOTES.md has the rules that must always hold, and `stet prove` proves the parts of them that are given here. Unless it says otherwise, a proof is about runs that finish. The proofs begin once the options and samples have been read, and end before any bytes are saved or printed.
+NOTES.md has the rules that must always hold, and `stet prove` proves the parts of them that are given here. Unless it says otherwise, a proof is about runs that finish. All of them rely on the input and output, which are only tested.
 
 **Length and alignment**
 - encode writes every frame once and in order, and decode reads them so, in *blocks* of half a second. The frames cover each track's samples once.
